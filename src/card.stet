@@ -1,0 +1,114 @@
+// The card that someone asks for, and how it's read from JSON. The file is in pixels, and a Card is
+// in geometry's tenths of a pixel.
+import json { Json }
+import ./geometry { Box, Coordinate, Outline, Point, pixel }
+
+// These ranges only keep the arithmetic in bounds. They're far beyond what a card needs.
+type Side = Int where 1 <= it <= 10_000
+type Offset = Int where 0 <= it <= 10_000
+type Position = F64 where -100_000.0 <= it <= 100_000.0, "must be -100000 to 100000"
+type Corners = List<(Position, Position)> where it.size >= 3, "needs at least three corners"
+pub type Seconds = Int where 1 <= it <= 3600
+pub type Count = Int where 0 <= it <= 100_000
+pub type Breeze = Int where -1000 <= it <= 1000
+pub type Strength = Int where 0 <= it <= 1000
+
+type Message = Text where is_printable(it), "can't hold control characters, apart from \\n"
+
+pub type Theme = dusk | night | dawn
+pub data Mix { seeds: Count = 0, leaves: Count = 0, flakes: Count = 0 }
+
+// Both are in pixels a second, and a breeze above zero blows to the right.
+pub data Weather { breeze: Breeze = 8, gusts: Strength = 70 }
+
+data GreetingFile { text: Message, x: Offset, y: Offset, width: Side, height: Side }
+
+data CardFile {
+  width: Side = 800,
+  height: Side = 560,
+  greeting: GreetingFile,
+  branches: List<Corners> = [],
+  ledges: List<Corners> = [],
+  ground: Offset = 24,
+  mix: Mix,
+  wind: Weather = Weather {},
+  seconds: Seconds = 20,
+  seed: Int = 1,
+  theme: Theme = :dusk,
+}
+
+CardFile is Json
+
+pub data Card {
+  width: Coordinate,
+  height: Coordinate,
+  message: Text,
+  greeting: Box,
+  branches: List<Outline>,
+  ledges: List<Outline>,
+  ground: Coordinate,  // the y of its surface
+  mix: Mix,
+  weather: Weather,
+  seconds: Seconds,  // how long pieces go on being released
+  seed: Int,
+  theme: Theme,
+}
+
+pub data BadCard { message: Text }
+
+pub fn parse(source: [u8]) -> Card {
+  file = json.decode_strict<CardFile>(source) catch e { fail BadCard { message: "{e}" } }
+  GreetingFile { text, x, y, width, height } = file.greeting
+  if x + width > file.width or y + height > file.height {
+    fail BadCard { message: "the greeting's box isn't inside the card" }
+  }
+
+  if y + height > file.height - file.ground {
+    fail BadCard { message: "the ground overlaps the greeting's box" }
+  }
+
+  greeting = Box {
+    left: x * pixel,
+    top: y * pixel,
+    right: (x + width) * pixel,
+    bottom: (y + height) * pixel,
+  }
+
+  Card {
+    width: file.width * pixel,
+    height: file.height * pixel,
+    message: text,
+    greeting,
+    branches: outlines("branches", file.branches, greeting),
+    ledges: outlines("ledges", file.ledges, greeting),
+    ground: (file.height - file.ground) * pixel,
+    mix: file.mix,
+    weather: file.wind,
+    seconds: file.seconds,
+    seed: file.seed,
+    theme: file.theme,
+  }
+}
+
+fn outlines(field: Str, shapes: [Corners], greeting: Box) -> List<Outline> {
+  var found = List<Outline>()
+  for index, corners in shapes {
+    outline: Outline = corners.map(((x, y)) => Point { x: tenths(x), y: tenths(y) })
+    if greeting.overlaps(outline) {
+      fail BadCard { message: "{field}[{index}] overlaps the greeting's box" }
+    }
+
+    found.push(outline)
+  }
+
+  found
+}
+
+fn tenths(position: Position) -> Coordinate {
+  (position * F64(pixel)).round().to_int() else panic("a Position is finite")
+}
+
+// XML has no way to write most control characters, or the last two of these.
+fn is_printable(text: Str) -> Bool {
+  text.chars.all(c => c == '\n' or Int(c) is not (0..=31 | 127..=159 | 0xFFFE | 0xFFFF))
+}

@@ -1,0 +1,50 @@
+const hello = `"greeting": {"text": "Hello", "x": 100, "y": 50, "width": 200, "height": 80}`
+
+fn card_with(fields: Str) -> Card { parse("\{{hello}, \"mix\": \{\}, {fields}\}") }
+
+fn complaint(fields: Str) -> Text {
+  _ = card_with(fields) catch e { return e.message }
+  "accepted"
+}
+
+test "a card is read in tenths of a pixel, with defaults" {
+  card = card_with(`"ledges": [[[0, 300], [40.26, 300], [40, 310]]]`)
+  expect (card.width, card.height, card.ground) == (8000, 5600, 5360)
+  expect card.greeting == Box { left: 1000, top: 500, right: 3000, bottom: 1300 }
+  expect card.ledges[0][1] == Point { x: 403, y: 3000 }
+}
+
+test "scenery may touch the greeting's box but not overlap it" {
+  expect complaint(`"ledges": [[[0, 130], [400, 130], [400, 140]]]`) == "accepted"
+  expect complaint(`"ledges": [[[0, 129], [400, 129], [400, 140]]]`)
+    == "ledges[0] overlaps the greeting's box"
+  expect complaint(`"branches": [[[0, 0], [9, 0], [9, 9]], [[0, 90], [400, 90], [0, 95]]]`)
+    == "branches[1] overlaps the greeting's box"
+  expect complaint(`"ground": 430`) == "accepted"
+  expect complaint(`"ground": 431`) == "the ground overlaps the greeting's box"
+}
+
+test "the greeting's box has to be inside the card" {
+  expect complaint(`"width": 300`) == "accepted"
+  expect complaint(`"width": 299`) == "the greeting's box isn't inside the card"
+}
+
+test "a mistake is named" {
+  expect complaint(`"ledgs": []`).contains("ledgs")
+  expect complaint(`"seconds": 0`).contains("seconds")
+  expect complaint(`"theme": "noon"`).contains("theme")
+  expect complaint(`"ledges": [[[0, 0], [1, 1]]]`).contains("needs at least three corners")
+  expect complaint(`"ledges": [[[0, 0], [1, 1], [1e30, 0]]]`).contains("-100000 to 100000")
+  expect complaint(`"ledges": [[[0, 0], [1, 1], ["NaN", 0]]]`).contains("ledges[0]")
+}
+
+test "a message can have lines, but nothing that XML can't hold" {
+  expect is_printable("Frohe\nWeihnachten ❄")
+  expect not is_printable("a\u{7}") and not is_printable("\u{FFFF}")
+}
+
+test "a damaged card is read or refused, without a panic" (position: u16, byte: u8) {
+  var source = concat(["\{", hello, `, "mix": {"seeds": 3}, "ledges": [[[0,0],[9,0],[9,9]]]}`])
+  source[Int(position) % source.size] = byte
+  _ = parse(source) catch _ { return }
+}
