@@ -1,0 +1,56 @@
+// Fits the message into its box.
+import unicode
+import ./geometry { Box }
+
+// `x` is the line's middle and `y` its baseline. The viewer's font isn't known, so `length` is an
+// estimate that the viewer is told to stretch or squeeze the line to.
+pub data Line { text: Str, x: F64, y: F64, size: F64, length: F64 }
+
+const line_spacing = 1.25
+const filled_share = 0.92
+
+pub fn lay_out(message: Str, box: Box) -> List<Line> {
+  texts = message.lines().map(line => line.trim())
+  widest = texts.map(text => width_in_ems(text)).max() else return []
+  if widest == 0.0 { return [] }
+
+  height_in_ems = F64(texts.size) * line_spacing
+  size = filled_share
+    * min(F64(box.right - box.left) / widest, F64(box.bottom - box.top) / height_in_ems)
+  x = F64(box.left + box.right) / 2.0
+  top = (F64(box.top + box.bottom) - size * height_in_ems) / 2.0
+  var lines = List<Line>()
+  for index, text in texts {
+    y = top + size * (F64(index) * line_spacing + 0.93)
+    lines.push(Line { text, x, y, size, length: size * width_in_ems(text) })
+  }
+
+  lines
+}
+
+fn width_in_ems(text: Str) -> F64 {
+  var width = 0.0
+  for c in text.chars {
+    width += match c {
+      ' ' | 'i' | 'j' | 'l' | 'f' | 't' | 'I' | '.' | ',' | '\'' | '!' => 0.3
+      'm' | 'w' => 0.74
+      'M' | 'W' => 0.9
+      'A'..='Z' => 0.68
+      else => 0.5 * F64(unicode.char_width(c))
+    }
+  }
+
+  width
+}
+
+test "every line fits in the box" (message: Text, width: u16, height: u16) {
+  box = Box { left: 0, top: 0, right: 1 + Int(width), bottom: 1 + Int(height) }
+  for line in lay_out(message, box) {
+    expect line.length <= F64(box.right)
+    expect line.y - 0.9 * line.size >= 0.0 and line.y + 0.3 * line.size <= F64(box.bottom)
+  }
+}
+
+test "a blank message has no lines" {
+  expect lay_out(each("", " \n "), Box { left: 0, top: 0, right: 90, bottom: 90 }).is_empty()
+}
