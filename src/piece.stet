@@ -1,0 +1,110 @@
+// A piece and its whole history, as the keyframes that the SVG plays. Only this module can add a
+// key, so the claims on Piece hold for everything that's drawn.
+import ./geometry { Box, Point, Radius, is_covered, passing_never_covers }
+
+pub const frames_per_second = 10
+
+pub type Frame = Int where 0 <= it <= 1_000_000_000_000
+
+// A resting piece adds twice its `half_thickness` to a pile. It's drawn larger than that, so the
+// pieces in a pile overlap.
+pub table Kind | half_thickness: Radius | smallest: Radius | largest: Radius {
+  seed         | 12                     | 150              | 190
+  leaf         | 18                     | 120              | 170
+  flake        | 13                     | 42               | 66
+}
+
+// However a piece is posed, its drawing stays within `radius` of its position.
+pub data Look { kind: Kind, radius: Radius, shade: u8 }
+
+// The drawing is turned by `spin` degrees, squashed to `face` percent of its height, and then
+// turned by `tilt` degrees.
+pub data Pose { at: Point, tilt: Int = 0, face: Int = 100, spin: Int = 0 }
+
+// A piece that's sliding down a pile counts as falling.
+pub type Phase = falling | resting | gone
+
+// The piece is in `phase` until its next key, and moves to that key in a straight line.
+pub data Key { frame: Frame, pose: Pose, phase: Phase }
+
+pub data Stage { picture: Box, greeting: Box }
+
+pub type Piece { pub readonly look: Look, pub readonly stage: Stage, pub readonly keys: List<Key> }
+  claim @keys.size >= 1
+
+  // It keeps clear of the greeting at each key, and on the way from each to the next.
+  claim every key in @keys {
+    @stage.greeting.lets_pass(key.pose.at, key.pose.at, @look.radius)
+  }
+  claim every i in 1..@keys.size {
+    @stage.greeting.lets_pass(@keys[i - 1].pose.at, @keys[i].pose.at, @look.radius)
+  }
+
+  // It starts out of sight, and it's only ever gone when it's out of sight.
+  claim is_out_of_sight(@stage, @keys[0].pose.at, @look.radius)
+  claim every key in @keys {
+    if key.phase is :gone { is_out_of_sight(@stage, key.pose.at, @look.radius) }
+  }
+
+  // Time goes forward, a resting piece keeps still, and one that's gone stays gone.
+  claim every i in 1..@keys.size {
+    @keys[i - 1].frame < @keys[i].frame
+      and @keys[i - 1].phase is not :gone
+      and if @keys[i - 1].phase is :resting { @keys[i].pose == @keys[i - 1].pose }
+  }
+
+pub proof fn never_covers_the_greeting(piece: Piece, i: Int, part: Int, whole: Int) {
+  require 1 <= i < piece.keys.size, 0 <= part <= whole
+
+  spec from = piece.keys[i - 1].pose.at
+  spec to = piece.keys[i].pose.at
+  claim not is_covered(piece.stage.greeting, from, to, piece.look.radius, part, whole)
+
+  passing_never_covers(piece.stage.greeting, from, to, piece.look.radius, part, whole)
+}
+
+fn is_out_of_sight(stage: Stage, at: Point, radius: Radius) -> Bool {
+  stage.picture.lets_pass(at, at, radius)
+}
+
+pub fn Piece.new(look: Look, stage: Stage, frame: Frame, pose: Pose) -> Piece {
+  require is_out_of_sight(stage, pose.at, look.radius)
+  require stage.greeting.lets_pass(pose.at, pose.at, look.radius)
+
+  Piece { look, stage, keys: [Key { frame, pose, phase: :falling }] }
+}
+
+pub fn Piece.latest(self) -> Key { @keys[@keys.size - 1] }
+
+pub fn Piece.can_reach(self, to: Point) -> Bool {
+  @stage.greeting.lets_pass(@latest().pose.at, to, @look.radius)
+}
+
+// Adds a step through the air, and returns true, unless that would cover the greeting. A step that
+// ends out of sight is the piece's last.
+pub fn Piece.fly_to(edit self, frame: Frame, pose: Pose) -> Bool {
+  require @latest().phase is :falling, frame > @latest().frame
+  claim result == (old self).can_reach(pose.at)
+  claim if not result { self == old self }
+
+  if not @can_reach(pose.at) { return false }
+  phase: Phase = if is_out_of_sight(@stage, pose.at, @look.radius) { :gone } else { :falling }
+  @keys.push(Key { frame, pose, phase })
+  true
+}
+
+test "a piece flies round the greeting, but not into it, and is gone once it's out of sight" {
+  stage = Stage {
+    picture: Box { left: 0, top: 0, right: 1000, bottom: 1000 },
+    greeting: Box { left: 400, top: 400, right: 600, bottom: 600 },
+  }
+
+  look = Look { kind: :flake, radius: 50, shade: 0 }
+  var piece = Piece(look, stage, 0, Pose { at: Point { x: 500, y: -50 } })
+  expect not piece.fly_to(1, Pose { at: Point { x: 500, y: 351 } })
+  expect not piece.fly_to(1, Pose { at: Point { x: 500, y: 900 } })
+  expect piece.fly_to(1, Pose { at: Point { x: 650, y: 350 } })
+  expect piece.fly_to(2, Pose { at: Point { x: 650, y: 1049 } })
+  expect piece.fly_to(3, Pose { at: Point { x: 650, y: 1050 } })
+  expect piece.keys.map(key => key.phase) == [:falling, :falling, :falling, :gone]
+}
