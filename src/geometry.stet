@@ -13,6 +13,10 @@ pub data Box { left: Coordinate, top: Coordinate, right: Coordinate, bottom: Coo
 // The corners of a closed shape, in order.
 pub type Outline = List<Point> where it.size >= 3
 
+pub fn Box.holds(self, point: Point) -> Bool {
+  @left <= point.x <= @right and @top <= point.y <= @bottom
+}
+
 // Whether a disc stays out of the box all the way along a straight step. This asks that it keep to
 // one side of the box, so it also refuses a few steps that would just miss a corner.
 pub fn Box.lets_pass(self, from: Point, to: Point, radius: Radius) -> Bool {

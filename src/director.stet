@@ -1,0 +1,145 @@
+// Chooses the releases. Each one is flown before anything is drawn, and one that goes wrong is
+// struck out, as if it had never happened, and tried again from another place.
+import random
+import ./card { Card }
+import ./film { Film }
+import ./flight { Flight, to_pixels }
+import ./geometry { Box, Point }
+import ./piece { Frame, Kind, Look, Piece, Pose, Stage, frames_per_second }
+import ./wind { Vector, Wind }
+
+// A piece that has found no clear release after this many tries is held back.
+pub const max_tries = 200
+
+pub data Outcome {
+  film: Film,
+  rejected: Int,   // releases that were tried and struck out
+  held_back: Int,  // pieces of the mix that were never released
+}
+
+// One piece of the mix, and when it's due.
+data Cue { kind: Kind, frame: Frame, tries: Int = 0 }
+
+data Airborne { piece: Piece, flight: Flight, cue: Cue }
+
+type Director {
+  stage: Stage,
+  ground: Int,
+  wind: Wind,
+  rng: random.Rng,
+  airborne: List<Airborne> = [],
+  gone: List<Piece> = [],
+  rejected: Int = 0,
+  held_back: Int = 0,
+}
+
+pub fn direct(card: Card) -> Outcome {
+  // The wind is drawn first, so that changing the mix doesn't change the gusts.
+  var rng = random.new(card.seed)
+  wind = Wind(card.weather, edit rng)
+  var cues = schedule(card, edit rng)
+  picture = Box { left: 0, top: 0, right: card.width, bottom: card.height }
+  stage = Stage { picture, greeting: card.greeting }
+  var director = Director { stage, ground: card.ground, wind, rng }
+  var now: Frame = 0
+  while not cues.is_empty() or not director.airborne.is_empty() {
+    while cues.last() is some(cue) and cue.frame <= now {
+      director.airborne.push(director.release(cue))
+      _ = cues.pop()
+    }
+
+    director.advance_to(now)
+    now += 1
+  }
+
+  Outcome {
+    film: Film(director.stage, take director.gone),
+    rejected: director.rejected,
+    held_back: director.held_back,
+  }
+}
+
+// Spreads each kind evenly over the card's seconds. The latest cue comes first.
+fn schedule(card: Card, edit rng: random.Rng) -> List<Cue> {
+  frames = card.seconds * frames_per_second
+  var cues = List<Cue>()
+  for kind in Kind.all {
+    count = match kind {
+      :seed => card.mix.seeds
+      :leaf => card.mix.leaves
+      :flake => card.mix.flakes
+    }
+
+    for i in 0..count {
+      cues.push(Cue { kind, frame: (i * frames + rng.below(frames)) / count })
+    }
+  }
+
+  cues.sort_by_int(cue => -cue.frame)
+  cues
+}
+
+// The speed at which a piece is already falling when it comes into view, in pixels a second.
+const entry_speed = 50.0
+
+fn Director.release(edit self, cue: Cue) -> Airborne {
+  radius = @rng.between(cue.kind.smallest, cue.kind.largest)
+  look = Look { kind: cue.kind, radius, shade: u8(@rng.below(256)) }
+  time = F64(cue.frame) / F64(frames_per_second)
+  pose = Pose { at: @entry_point(radius, time), spin: @rng.below(360) }
+  velocity = Vector { x: @wind.at(to_pixels(pose.at), time).x, y: entry_speed }
+  Airborne {
+    piece: Piece(look, @stage, cue.frame, pose),
+    flight: Flight(cue.kind, cue.frame, pose, velocity, edit @rng),
+    cue,
+  }
+}
+
+// Picks a place just out of sight. Pieces come in over the top, and at a side where the wind blows
+// inward, so that the upwind part of the card isn't left bare.
+fn Director.entry_point(edit self, radius: Int, time: F64) -> Point {
+  (width, height) = (@stage.picture.right, @ground)
+  y = @rng.below(height)
+  left = Point { x: -radius, y }
+  right = Point { x: width + radius, y }
+  top = Point { x: @rng.below(width), y: -radius }
+  inflows = [
+    F64(width) * entry_speed,
+    F64(height) * max(@wind.at(to_pixels(left), time).x, 0.0),
+    F64(height) * max(-@wind.at(to_pixels(right), time).x, 0.0),
+  ]
+
+  [top, left, right][@rng.weighted(inflows) else panic("the top's inflow is above zero")]
+}
+
+fn Director.advance_to(edit self, now: Frame) {
+  var moving = replace(edit @airborne, [])
+  while moving.pop() is some(next) {
+    if next.flight.frame >= now { @airborne.push(next) } else { @step(next, edit moving) }
+  }
+}
+
+// Moves a piece on by one frame, and adds whatever is then in the air to `moving`.
+fn Director.step(edit self, take body: Airborne, edit moving: List<Airborne>) {
+  body.flight.step(@wind)
+  if not body.piece.fly_to(body.flight.frame, body.flight.pose) {
+    return @reject(body.cue, edit moving)
+  }
+
+  if body.piece.latest().phase is not :gone { return moving.push(body) }
+
+  // A piece that's blown straight back out would be counted without being seen.
+  was_seen = body.piece.keys.any(key => @stage.picture.holds(key.pose.at))
+  if was_seen { @gone.push(take body.piece) } else { @reject(body.cue, edit moving) }
+}
+
+// The next try starts at the cue's own frame and catches up, so the fall stays even. That's safe
+// because a piece affects nothing while it's in the air.
+fn Director.reject(edit self, cue: Cue, edit moving: List<Airborne>) {
+  @rejected += 1
+  if cue.tries + 1 == max_tries {
+    @held_back += 1
+  } else {
+    moving.push(@release(Cue { ..cue, tries: cue.tries + 1 }))
+  }
+}

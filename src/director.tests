@@ -1,0 +1,57 @@
+import ./card { Mix, Weather }
+import ./geometry { pixel }
+
+fn box(x: Int, y: Int, width: Int, height: Int) -> Box {
+  Box { left: x * pixel, top: y * pixel, right: (x + width) * pixel, bottom: (y + height) * pixel }
+}
+
+const still_air = Weather { breeze: 0, gusts: 0 }
+
+fn plain_card() -> Card {
+  Card {
+    width: 320 * pixel,
+    height: 240 * pixel,
+    message: "Hello",
+    greeting: box(120, 110, 80, 40),
+    branches: [],
+    ledges: [],
+    ground: 230 * pixel,
+    mix: Mix { seeds: 10, leaves: 20, flakes: 30 },
+    weather: Weather {},
+    seconds: 6,
+    seed: 1,
+    theme: :dusk,
+  }
+}
+
+test "the whole mix is released, in the card's seconds, though some tries are rejected" {
+  outcome = direct(plain_card())
+  pieces = outcome.film.pieces
+  expect Kind.all.map(kind => pieces.count(piece => piece.look.kind == kind)) == [10, 20, 30]
+  expect outcome.rejected > 0 and outcome.held_back == 0
+  for second in 0..6 {
+    due = pieces.count(piece => piece.keys[0].frame / frames_per_second == second)
+    expect 8 <= due <= 12
+  }
+}
+
+test "the seed alone decides the film" {
+  expect direct(plain_card()).film.pieces == direct(plain_card()).film.pieces
+  expect direct(plain_card()).film.pieces != direct(Card { ..plain_card(), seed: 2 }).film.pieces
+}
+
+test "every piece is held back if the greeting leaves no way past" {
+  outcome = direct(Card { ..plain_card(), greeting: box(0, 0, 320, 230) })
+  expect outcome.film.pieces.is_empty()
+  expect (outcome.held_back, outcome.rejected) == (60, 60 * max_tries)
+}
+
+test "a steady wind brings pieces in at its own side only" {
+  film = direct(Card { ..plain_card(), weather: Weather { breeze: 60, gusts: 0 } }).film
+  expect film.pieces.any(piece => piece.keys[0].pose.at.x < 0)
+  expect film.pieces.all(piece => piece.keys[0].pose.at.x < 320 * pixel)
+}
+
+test "an empty mix makes an empty film" {
+  expect direct(Card { ..plain_card(), mix: Mix {}, weather: still_air }).film.pieces.is_empty()
+}
