@@ -1,16 +1,19 @@
-// seedfall CARD [-o FILE]
+// seedfall CARD [-o FILE] [--seed N]
 //
-// Reads a card's description, and writes the card as an SVG.
+// Reads a card's description, and writes the card as an animated SVG.
 import cli
 import io
 import system
+import ./animation
 import ./backdrop
-import ./card
+import ./card { Card }
+import ./director
 
 // Makes an animated card of seeds, leaves and snow that fall around a greeting.
 data Options {
   card: cli.FileOrDash,  // the card's description in JSON, or - for standard input
   out: cli.File?,        // save to this file instead of printing
+  seed: Int?,            // use this seed instead of the card's
 }
 
 Options is cli.Cli { card as "CARD", out as "-o --out FILE" }
@@ -18,7 +21,7 @@ Options is cli.Cli { card as "CARD", out as "-o --out FILE" }
 // The ways that a run can fail. Each one holds the message for the user.
 type Failure = bad_input(Text) | write_failed(Text)
 
-fn read_card(options: Options) -> card.Card {
+fn read_card(options: Options) -> Card {
   if options.card.path() is some(from) and options.out is some(to) {
     is_same = io.is_same_file(from, to.path()) catch e { fail Failure.bad_input("{e}") }
     if is_same {
@@ -34,9 +37,16 @@ fn read_card(options: Options) -> card.Card {
 }
 
 fn run(options: Options) {
-  output = backdrop.document(read_card(options), "")
+  var wanted = read_card(options)
+  if options.seed is some(seed) { wanted.seed = seed }
+  outcome = director.direct(wanted)
+  output = backdrop.document(wanted, animation.animate(outcome.film))
   io.save_or_print(options.out?.path(), add => add(output)) catch e {
     fail Failure.write_failed("couldn't write the output: {e}")
+  }
+
+  if outcome.held_back > 0 {
+    Log.line("seedfall: held back {outcome.held_back} of the mix, for want of a clear path")
   }
 }
 

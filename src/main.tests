@@ -47,3 +47,21 @@ test "bad input exits with 2, and writes nothing" with scenarios {
 test "output that can't be saved exits with 3" with scenarios {
   with_tool(() => { expect run_command("card -o nowhere/out.svg").exit_code == 3 })
 }
+
+test "--seed replaces the card's seed" with scenarios {
+  with_tool(() => {
+    image = run_command("card").stdout
+    expect image.count("<use ") == 9
+    expect run_command("card --seed 1").stdout == image
+    expect run_command("card --seed 2").stdout != image
+  })
+}
+
+test "the user is told of pieces that were held back" with scenarios {
+  blocked =
+    `{"greeting": {"text": "", "x": 0, "y": 0, "width": 800, "height": 536}, "mix": {"leaves": 2}}`
+  with_tool(() => {
+    expect run_command("- -o out.svg", input: blocked)
+      == CommandResult { stderr: "seedfall: held back 2 of the mix, for want of a clear path\n" }
+  })
+}
