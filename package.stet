@@ -5,3 +5,5 @@ limits src/main.stet
   may read $1
   may edit $--out
   only src/animation may use markup.any_html
+  only src/stack may use src/piece.Piece.come_to_rest
+  only src/stack may use src/piece.Piece.set_off

@@ -93,6 +93,26 @@ pub fn Piece.fly_to(edit self, frame: Frame, pose: Pose) -> Bool {
   true
 }
 
+// Adds a step that ends at rest, and returns true, unless that would cover the greeting.
+// package.stet lets only a Stack call this and `set_off`, so a piece can't rest anywhere else.
+pub fn Piece.come_to_rest(edit self, frame: Frame, pose: Pose) -> Bool {
+  require @latest().phase is :falling, frame > @latest().frame
+  claim result == (old self).can_reach(pose.at)
+  claim if result { @keys == old @keys + [Key { frame, pose, phase: :resting }] }
+  claim @look == old @look
+
+  if not @can_reach(pose.at) { return false }
+  @keys.push(Key { frame, pose, phase: :resting })
+  true
+}
+
+// Ends a rest.
+pub fn Piece.set_off(edit self, frame: Frame) {
+  require @latest().phase is :resting, frame > @latest().frame
+
+  @keys.push(Key { frame, pose: @latest().pose, phase: :falling })
+}
+
 test "a piece flies round the greeting, but not into it, and is gone once it's out of sight" {
   stage = Stage {
     picture: Box { left: 0, top: 0, right: 1000, bottom: 1000 },

@@ -1,0 +1,74 @@
+// The pieces that rest on one perch, one on top of another. A pile is a row of stacks.
+import ./geometry { Coordinate, Point }
+import ./piece { Frame, Piece, Pose }
+import ./terrain { Perch }
+
+// How far from its perch's x a piece may lie. Every piece is large enough to cover that x from
+// there, both at its underside and at its upper side, so it touches what it rests on.
+const leeway = 30
+
+pub type Stack {
+  pub readonly perch: Perch,
+  pub readonly pieces: List<Frozen<Piece>> = [],  // from the bottom up
+  pub readonly changed_at: Frame = 0,             // when a piece last came or went
+}
+  claim every piece in @pieces {
+    piece.latest().phase is :resting
+      and piece.latest().frame <= @changed_at
+      and (piece.latest().pose.at.x - @perch.x).abs() <= leeway
+  }
+
+  // The lowest piece lies on the perch. Every other lies on the one below, which got there first.
+  claim if @pieces.size > 0 { underside(@pieces[0]) == @perch.floor }
+  claim every i in 1..@pieces.size {
+    underside(@pieces[i]) == upper_side(@pieces[i - 1])
+      and @pieces[i].latest().frame >= @pieces[i - 1].latest().frame
+  }
+
+fn underside(piece: Piece) -> Int { piece.latest().pose.at.y + piece.look.kind.half_thickness }
+fn upper_side(piece: Piece) -> Int { piece.latest().pose.at.y - piece.look.kind.half_thickness }
+
+pub fn Stack.new(perch: Perch) -> Stack { Stack { perch } }
+
+// The y that the next piece would lie on.
+pub fn Stack.top(self) -> Int {
+  if @pieces.last() is some(piece) { upper_side(piece) } else { @perch.floor }
+}
+
+// Where this piece would lie, as near to `x` as it can.
+pub fn Stack.seat(self, piece: Piece, x: Coordinate) -> Point {
+  Point {
+    x: x.clamp(@perch.x - leeway, @perch.x + leeway),
+    y: @top() - piece.look.kind.half_thickness,
+  }
+}
+
+// Has a falling piece move to its seat, and returns true, unless that would cover the greeting.
+pub fn Stack.put(edit self, take piece: Piece, frame: Frame, pose: Pose) -> Bool {
+  require frame >= @changed_at, pose.at == @seat(piece, pose.at.x)
+  claim result == (old piece).can_reach(pose.at)
+  claim if not result { self == old self }
+  claim if result {
+    @pieces.size == old @pieces.size + 1 and @changed_at == frame
+  }
+
+  claim @pieces[..old @pieces.size] == old @pieces
+
+  if not piece.come_to_rest(frame, pose) { return false }
+  @pieces.push(Frozen.of(piece))
+  @changed_at = frame
+  true
+}
+
+// Sets the top piece moving. Whatever lay on it left in an earlier frame, so nothing is ever left
+// without support.
+pub fn Stack.lift(edit self, frame: Frame) -> Piece {
+  require @pieces.size > 0, frame > @changed_at
+  claim @pieces == (old @pieces)[..old @pieces.size - 1] and @changed_at == frame
+  claim result.latest().phase is :falling and result.latest().frame == frame
+
+  var piece = (@pieces.pop() else panic("the stack has a piece")).value
+  piece.set_off(frame)
+  @changed_at = frame
+  piece
+}

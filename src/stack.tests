@@ -1,0 +1,39 @@
+import ./geometry { Box }
+import ./piece { Kind, Look, Stage }
+
+fn falling(kind: Kind) -> Piece {
+  stage = Stage {
+    picture: Box { left: 0, top: 0, right: 2000, bottom: 2000 },
+    greeting: Box { left: 700, top: 100, right: 900, bottom: 850 },
+  }
+
+  look = Look { kind, radius: kind.smallest, shade: 0 }
+  var piece = Piece(look, stage, 0, Pose { at: Point { x: 300, y: -200 } })
+  expect piece.fly_to(1, Pose { at: Point { x: 300, y: 980 } })
+  piece
+}
+
+fn Stack.drop_in(edit self, kind: Kind, frame: Frame) -> Bool {
+  piece = falling(kind)
+  @put(piece, frame, Pose { at: @seat(piece, 0) })
+}
+
+test "pieces stack by their thickness, and leave from the top" {
+  var stack = Stack(Perch { x: 300, floor: 1000, surface: :ledge })
+  expect stack.drop_in(:leaf, 2) and stack.drop_in(:flake, 2)
+  expect stack.pieces.map(piece => piece.latest().pose.at)
+    == [Point { x: 270, y: 982 }, Point { x: 270, y: 951 }]
+  expect stack.lift(3).look.kind == :flake
+  expect stack.top() == 964
+}
+
+test "a stack under the greeting stops growing before it gets there" {
+  var stack = Stack(Perch { x: 800, floor: 1000, surface: :ground })
+  for frame in 2..20 { _ = stack.drop_in(:flake, frame) }
+  expect stack.pieces.size == 4
+}
+
+test "every piece is large enough to touch what it rests on" {
+  kind = each(Kind.all)
+  expect leeway.pow(2) + kind.half_thickness.pow(2) < kind.smallest.pow(2)
+}

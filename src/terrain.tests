@@ -1,0 +1,33 @@
+// Returns the perches, as floors in pixels, of the column whose middle is at x = 10.5.
+fn floors(scenery: Str) -> List<(Int, Surface)> {
+  greeting = `"greeting": {"text": "", "x": 90, "y": 0, "width": 9, "height": 9}`
+  described = "\{{greeting}, \"mix\": \{\}, \"height\": 200, \"ground\": 20, {scenery}\}"
+  perches(card.parse(described))[1].map(perch => (perch.floor / pixel, perch.surface))
+}
+
+test "each level top is a perch, from the top down" {
+  expect floors(
+    `"ledges": [[[0, 90], [30, 90], [30, 99]]], "branches": [[[0, 40], [21, 50], [0, 60]]]`
+  ) == [(45, :branch), (90, :ledge), (180, :ground)]
+}
+
+test "one outline can have a perch under another" {
+  expect floors(`"ledges": [[[0, 10], [30, 10], [30, 20], [5, 20], [5, 50], [30, 50], [0, 60]]]`)
+    == [(10, :ledge), (50, :ledge), (180, :ground)]
+}
+
+test "a top that's inside another shape isn't a perch" {
+  expect floors(`"ledges": [[[0, 50], [30, 50], [0, 99]], [[0, 60], [30, 60], [0, 70]]]`)
+    == [(50, :ledge), (180, :ground)]
+}
+
+test "nor is one that's steep, out of the picture, under the ground or without thickness" {
+  outline = each(
+    "[[0, 50], [30, 80], [0, 80]]",
+    "[[0, -5], [30, -5], [0, 30]]",
+    "[[0, 185], [30, 185], [0, 199]]",
+    "[[0, 50], [30, 60], [15, 55]]",
+  )
+
+  expect floors("\"ledges\": [{outline}]") == [(180, :ground)]
+}
