@@ -6,6 +6,7 @@ import ./film { Film }
 import ./flight { Flight, to_pixels }
 import ./geometry { Box, Point }
 import ./piece { Frame, Kind, Look, Piece, Pose, Stage, frames_per_second }
+import ./piles { Piles }
 import ./wind { Vector, Wind }
 
 // A piece that has found no clear release after this many tries is held back.
@@ -27,6 +28,7 @@ type Director {
   ground: Int,
   wind: Wind,
   rng: random.Rng,
+  piles: Piles,
   airborne: List<Airborne> = [],
   gone: List<Piece> = [],
   rejected: Int = 0,
@@ -40,7 +42,7 @@ pub fn direct(card: Card) -> Outcome {
   var cues = schedule(card, edit rng)
   picture = Box { left: 0, top: 0, right: card.width, bottom: card.height }
   stage = Stage { picture, greeting: card.greeting }
-  var director = Director { stage, ground: card.ground, wind, rng }
+  var director = Director { stage, ground: card.ground, wind, rng, piles: Piles(card) }
   var now: Frame = 0
   while not cues.is_empty() or not director.airborne.is_empty() {
     while cues.last() is some(cue) and cue.frame <= now {
@@ -53,7 +55,7 @@ pub fn direct(card: Card) -> Outcome {
   }
 
   Outcome {
-    film: Film(director.stage, take director.gone),
+    film: Film(stage, director.piles.pieces() + take director.gone),
     rejected: director.rejected,
     held_back: director.held_back,
   }
@@ -122,10 +124,13 @@ fn Director.advance_to(edit self, now: Frame) {
 // Moves a piece on by one frame, and adds whatever is then in the air to `moving`.
 fn Director.step(edit self, take body: Airborne, edit moving: List<Airborne>) {
   body.flight.step(@wind)
-  if not body.piece.fly_to(body.flight.frame, body.flight.pose) {
-    return @reject(body.cue, edit moving)
+  (frame, pose) = (body.flight.frame, body.flight.pose)
+  if @piles.in_the_way(body.piece, pose.at) is some(spot) {
+    @piles.land(spot, body.piece, frame, pose) catch _ { @reject(body.cue, edit moving) }
+    return
   }
 
+  if not body.piece.fly_to(frame, pose) { return @reject(body.cue, edit moving) }
   if body.piece.latest().phase is not :gone { return moving.push(body) }
 
   // A piece that's blown straight back out would be counted without being seen.
@@ -134,7 +139,8 @@ fn Director.step(edit self, take body: Airborne, edit moving: List<Airborne>) {
 }
 
 // The next try starts at the cue's own frame and catches up, so the fall stays even. That's safe
-// because a piece affects nothing while it's in the air.
+// because a piece affects nothing while it's in the air, and a stack won't take a piece in its
+// past.
 fn Director.reject(edit self, cue: Cue, edit moving: List<Airborne>) {
   @rejected += 1
   if cue.tries + 1 == max_tries {

@@ -1,8 +1,16 @@
 import ./card { Mix, Weather }
-import ./geometry { pixel }
+import ./geometry { Outline, pixel }
 
 fn box(x: Int, y: Int, width: Int, height: Int) -> Box {
   Box { left: x * pixel, top: y * pixel, right: (x + width) * pixel, bottom: (y + height) * pixel }
+}
+
+fn slab(x: Int, y: Int, width: Int) -> Outline {
+  Box { left, top, right, bottom } = box(x, y, width, 4)
+  [(left, top), (right, top), (right, bottom), (left, bottom)].map(((px, py)) => Point {
+    x: px,
+    y: py,
+  })
 }
 
 const still_air = Weather { breeze: 0, gusts: 0 }
@@ -54,4 +62,19 @@ test "a steady wind brings pieces in at its own side only" {
 
 test "an empty mix makes an empty film" {
   expect direct(Card { ..plain_card(), mix: Mix {}, weather: still_air }).film.pieces.is_empty()
+}
+
+test "pieces settle on a ledge, a branch and the ground" {
+  scene = Card { ..plain_card(), ledges: [slab(0, 80, 70)], branches: [slab(250, 60, 70)] }
+  undersides = direct(scene).film.pieces
+    .filter(piece => piece.latest().phase is :resting)
+    .map(piece => piece.latest().pose.at.y + piece.look.kind.half_thickness)
+  expect [80, 60, 230].all(floor => undersides.has(floor * pixel))
+}
+
+test "a thin ledge shelters what's under it" {
+  scene = Card { ..plain_card(), ledges: [slab(-10, 50, 340)], weather: still_air }
+  expect direct(scene).film.pieces.all(piece => {
+    piece.latest().phase is :gone or piece.latest().pose.at.y < 50 * pixel
+  })
 }
