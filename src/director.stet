@@ -6,7 +6,7 @@ import ./film { Film }
 import ./flight { Flight, to_pixels }
 import ./geometry { Box, Point }
 import ./piece { Frame, Kind, Look, Piece, Pose, Stage, frames_per_second }
-import ./piles { Piles }
+import ./piles { Piles, Shed, Spot }
 import ./wind { Vector, Wind }
 
 // A piece that has found no clear release after this many tries is held back.
@@ -21,7 +21,11 @@ pub data Outcome {
 // One piece of the mix, and when it's due.
 data Cue { kind: Kind, frame: Frame, tries: Int = 0 }
 
-data Airborne { piece: Piece, flight: Flight, cue: Cue }
+// A piece on its first flight can still be struck out. One that has been shed can't, since others
+// have depended on it, so its whole way down was tried before it left its pile.
+type Origin = released(Cue) | shed(below: Int)
+
+data Airborne { piece: Piece, flight: Flight, origin: Origin }
 
 type Director {
   stage: Stage,
@@ -93,7 +97,7 @@ fn Director.release(edit self, cue: Cue) -> Airborne {
   Airborne {
     piece: Piece(look, @stage, cue.frame, pose),
     flight: Flight(cue.kind, cue.frame, pose, velocity, edit @rng),
-    cue,
+    origin: :released(cue),
   }
 }
 
@@ -125,17 +129,77 @@ fn Director.advance_to(edit self, now: Frame) {
 fn Director.step(edit self, take body: Airborne, edit moving: List<Airborne>) {
   body.flight.step(@wind)
   (frame, pose) = (body.flight.frame, body.flight.pose)
-  if @piles.in_the_way(body.piece, pose.at) is some(spot) {
-    @piles.land(spot, body.piece, frame, pose) catch _ { @reject(body.cue, edit moving) }
-    return
+  match body.origin {
+    :released(cue) => {
+      if @piles.in_the_way(body.piece, pose.at, none) is some(spot) {
+        if not @land(spot, body, edit moving) { @reject(cue, edit moving) }
+        return
+      }
+
+      if not body.piece.fly_to(frame, pose) or went_unseen(body.piece) {
+        return @reject(cue, edit moving)
+      }
+    }
+    :shed(below) => {
+      // If the pile can't take it, it carries on down in front, by the way that was tried.
+      if @piles.in_the_way(body.piece, pose.at, below) is some(spot)
+          and @land(spot, body, edit moving) {
+        return
+      }
+
+      if not body.piece.fly_to(frame, pose) { panic("a shed piece's way down was tried") }
+    }
   }
 
-  if not body.piece.fly_to(frame, pose) { return @reject(body.cue, edit moving) }
-  if body.piece.latest().phase is not :gone { return moving.push(body) }
+  if body.piece.latest().phase is :gone { @gone.push(take body.piece) } else { moving.push(body) }
+}
 
-  // A piece that's blown straight back out would be counted without being seen.
-  was_seen = body.piece.keys.any(key => @stage.picture.holds(key.pose.at))
-  if was_seen { @gone.push(take body.piece) } else { @reject(body.cue, edit moving) }
+// A piece that's blown straight back out would be counted without having been in the picture.
+fn went_unseen(piece: Piece) -> Bool {
+  piece.latest().phase is :gone
+    and not piece.keys.any(key => piece.stage.picture.holds(key.pose.at))
+}
+
+// Returns false, with no pile changed, if the landing or anything that follows from it is refused.
+fn Director.land(edit self, spot: Spot, body: Airborne, edit moving: List<Airborne>) -> Bool {
+  var launched = List<Airborne>()
+  @piles.land(spot, body.piece, body.flight.frame, body.flight.pose, shed => {
+    flight = clear_way_down(shed, @wind, edit @rng) else return false
+    launched.push(Airborne { piece: shed.piece, flight, origin: :shed(shed.below) })
+    true
+  }) catch _ {
+    return false
+  }
+
+  moving.append(launched)
+  true
+}
+
+// How many ways a piece is tipped off a pile before giving up, and how fast, in pixels a second.
+const shed_tries = 3
+const shed_speed = 45.0
+
+// Looks for a flight that misses the greeting even if it meets nothing until it's out of the
+// picture. Where it will really land depends on piles that are yet to be built.
+fn clear_way_down(shed: Shed, wind: Wind, edit rng: random.Rng) -> Flight? {
+  start = shed.piece.latest()
+  push = Vector { x: F64(shed.side.step) * shed_speed, y: 0.0 }
+  for _ in 0..shed_tries {
+    flight = Flight(shed.piece.look.kind, start.frame, start.pose, push, edit rng)
+    if leaves_picture(shed.piece, flight, wind) { return flight }
+  }
+
+  none
+}
+
+fn leaves_picture(piece: Piece, flight: Flight, wind: Wind) -> Bool {
+  var stand_in = copy piece, trial = copy flight
+  while stand_in.latest().phase is not :gone {
+    trial.step(wind)
+    if not stand_in.fly_to(trial.frame, trial.pose) { return false }
+  }
+
+  true
 }
 
 // The next try starts at the cue's own frame and catches up, so the fall stays even. That's safe

@@ -78,3 +78,22 @@ test "a thin ledge shelters what's under it" {
     piece.latest().phase is :gone or piece.latest().pose.at.y < 50 * pixel
   })
 }
+
+// Whether the piece rested above the greeting, and later got below it.
+fn was_shed_past_the_greeting(piece: Piece) -> Bool {
+  piece.keys.any(key => key.phase is :resting and key.pose.at.y < 110 * pixel)
+    and piece.latest().pose.at.y > 150 * pixel
+}
+
+test "a ledge over the greeting sheds, but only where the way down is clear" {
+  scene = Card {
+    ..plain_card(),
+    ledges: [slab(110, 100, 100)],
+    mix: Mix { leaves: 100, flakes: 700 },
+    seconds: 20,
+  }
+
+  outcome = direct(scene)
+  expect outcome.film.pieces.count(was_shed_past_the_greeting) >= 5
+  expect outcome.film.pieces.size == 800
+}

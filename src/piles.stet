@@ -12,13 +12,36 @@ const climb_per_frame = 6 * pixel
 // How many frames a landing can be drawn out, while the stack is still changing.
 const longest_wait = 4
 
+// A stack starts to shed when it stands `too_steep` above the next one, and goes on until it's down
+// to `at_rest`. The gap between them is what makes an avalanche. No piece is thicker than
+// `at_rest`, so each one that moves ends up lower, and every avalanche ends.
+const too_steep = 66
+const at_rest = 36
+
+// A branch is narrow, so a pile on it is also steep from front to back, once it's deeper than this.
+const branch_hold = 5 * pixel
+
+const slide_frames = 2
+
+pub table Side | step: Int {
+  left         | -1
+  right        | 1
+  front        | 0
+}
+
+// A piece that has just gone over an edge. It can only land again on a stack whose top is `below`.
+pub data Shed { piece: Piece, side: Side, below: Int }
+
 // Names a stack. Level 0 is its column's highest.
 pub data Spot { column: Size, level: Size }
 
 // Why a piece can't land.
 pub type Refusal = covers_greeting | no_room
 
-pub type Piles { columns: List<List<Stack>> }
+pub type Piles {
+  columns: List<List<Stack>>,
+  before: Map<Spot, Stack> = Map(),  // how the stacks were that the landing in hand has changed
+}
 
 pub fn Piles.new(card: Card) -> Piles {
   Piles { columns: terrain.perches(card).map(column => column.map(perch => Stack(perch))) }
@@ -30,22 +53,43 @@ pub fn Piles.pieces(self) -> List<Piece> {
   @columns.flat_map(column => column.flat_map(stack => stack.pieces.map(piece => piece.value)))
 }
 
-// Returns the stack that a piece would come down on, if its next step were to `to`.
-pub fn Piles.in_the_way(self, piece: Piece, to: Point) -> Spot? {
+// Returns the stack that a piece would come down on, if its next step were to `to`. It passes in
+// front of any whose top isn't `below`.
+pub fn Piles.in_the_way(self, piece: Piece, to: Point, below: Int?) -> Spot? {
   // A piece that's partly out of the picture meets the column at the edge.
   column = (to.x / column_width).clamp(0, @columns.size - 1)
   from = piece.latest().pose.at
   level = try @columns[column].find_where(stack => {
     from.y <= stack.perch.floor + largest_step
       and to.y + piece.look.kind.half_thickness >= stack.top()
+      and (below is not some(limit) or stack.top() > limit)
   })
 
   Spot { column, level }
 }
 
-// Lands a piece whose next step, to `pose` in `frame`, has met this stack. If that's refused,
-// nothing has changed.
-pub fn Piles.land(edit self, spot: Spot, piece: Piece, frame: Frame, pose: Pose) {
+// Lands a piece whose next step, to `pose` in `frame`, has met this stack, and plays out any
+// avalanche that follows. `launch` is given each piece that goes over an edge, and says whether it
+// has a clear way down. If any part is refused, so is the whole, and nothing has changed.
+pub fn Piles.land(
+  edit self,
+  spot: Spot,
+  piece: Piece,
+  frame: Frame,
+  pose: Pose,
+  launch: fn(Shed) -> Bool,
+) {
+  @before.clear()
+  {
+    @touch_down(spot, piece, frame, pose)
+    @settle(spot, launch)
+  } catch refusal {
+    for changed, stack in @before { @columns[changed.column][changed.level] = stack }
+    fail refusal
+  }
+}
+
+fn Piles.touch_down(edit self, spot: Spot, piece: Piece, frame: Frame, pose: Pose) {
   stack = @at(spot)
   seat = stack.seat(piece, pose.at.x)
   climb = max(piece.latest().pose.at.y - seat.y, 0)
@@ -55,8 +99,107 @@ pub fn Piles.land(edit self, spot: Spot, piece: Piece, frame: Frame, pose: Pose)
   @put(spot, piece, arrival, lying(piece, pose, seat))
 }
 
+// Sheds from this stack, and from any others that become too steep, until none is.
+fn Piles.settle(edit self, start: Spot, launch: fn(Shed) -> Bool) {
+  var unsure = Deque<Spot>()
+  @doubt(start, edit unsure)
+  while unsure.pop_front() is some(spot) {
+    side = @failing_side(spot) else continue
+    while @slope(spot, side) is some(slope) and slope.drop > at_rest {
+      if slope.onto is some(next) {
+        @slide(spot, next, side)
+        @doubt(next, edit unsure)
+      } else {
+        @spill(spot, side, launch)
+      }
+    }
+
+    @doubt(spot, edit unsure)
+  }
+}
+
+// Lists the stacks that a change to this one may have made too steep.
+fn Piles.doubt(self, spot: Spot, edit unsure: Deque<Spot>) {
+  unsure.push_back(spot)
+  for column in [spot.column - 1, spot.column + 1] {
+    stacks = @columns.get(column) else continue
+    for level in 0..stacks.size { unsure.push_back(Spot { column, level }) }
+  }
+}
+
+// Returns a stack's steepest side, if that's too steep.
+fn Piles.failing_side(self, spot: Spot) -> Side? {
+  // A tie goes to the side that the top piece lies toward, so that piles don't all lean one way.
+  top = try @at(spot).pieces.last()
+  leans_left = top.latest().pose.at.x < @at(spot).perch.x
+  sides: [Side; 3] = if leans_left { [:left, :right, :front] } else { [:right, :left, :front] }
+  var steepest: Side? = none, most = too_steep
+  for side in sides {
+    if @slope(spot, side) is some(slope) and slope.drop > most {
+      steepest = side
+      most = slope.drop
+    }
+  }
+
+  steepest
+}
+
+// How far a stack stands above what's on one side of it. With no stack to slide `onto`, that side
+// is an edge, and the drop is only measured to the stack's own floor.
+data Slope { drop: Int, onto: Spot? }
+
+// Returns none if nothing can leave by that side. A pile is taken to go on past the card's edge.
+fn Piles.slope(self, spot: Spot, side: Side) -> Slope? {
+  stack = @at(spot)
+  if stack.pieces.is_empty() { return none }
+
+  depth = stack.perch.floor - stack.top()
+  if side is :front {
+    return if stack.perch.surface is :branch {
+      Slope { drop: depth - branch_hold, onto: none }
+    } else {
+      none
+    }
+  }
+
+  column = spot.column + side.step
+  neighbors = try @columns.get(column)
+  level = neighbors.find_where(other => other.perch.floor >= stack.top() - largest_step)
+    else panic("every column ends with the ground")
+  next_top = neighbors[level].top()
+  if next_top > stack.perch.floor + largest_step {
+    Slope { drop: depth, onto: none }
+  } else {
+    Slope { drop: next_top - stack.top(), onto: Spot { column, level } }
+  }
+}
+
+fn Piles.slide(edit self, from: Spot, onto: Spot, side: Side) {
+  start = max(@at(from).changed_at + 1, @at(onto).changed_at + 1 - slide_frames)
+  piece = @lift(from, start)
+  pose = piece.latest().pose
+  seat = @at(onto).seat(piece, pose.at.x + side.step * column_width)
+  @put(onto, piece, start + slide_frames, Pose { ..pose, at: seat })
+}
+
+fn Piles.spill(edit self, from: Spot, side: Side, launch: fn(Shed) -> Bool) {
+  piece = @lift(from, @at(from).changed_at + 1)
+  below = @at(from).perch.floor + largest_step
+  if not launch(Shed { piece, side, below }) { fail Refusal.covers_greeting }
+}
+
+fn Piles.remember(edit self, spot: Spot) {
+  if not @before.has(spot) { @before[spot] = @columns[spot.column][spot.level] }
+}
+
+fn Piles.lift(edit self, spot: Spot, frame: Frame) -> Piece {
+  @remember(spot)
+  @columns[spot.column][spot.level].lift(frame)
+}
+
 fn Piles.put(edit self, spot: Spot, take piece: Piece, frame: Frame, pose: Pose) {
   if not piece.stage.picture.holds(pose.at) { fail Refusal.no_room }
+  @remember(spot)
   if not @columns[spot.column][spot.level].put(piece, frame, pose) { fail Refusal.covers_greeting }
 }
 
