@@ -5,8 +5,8 @@
   "seconds": 22,
   "seed": 7,
   "greeting": {"text": "Warm wishes\nfor the turning year", "x": 270, "y": 205, "width": 310, "height": 110},
-  "mix": {"seeds": 90, "leaves": 210, "flakes": 160},
-  "wind": {"breeze": 6, "gusts": 70},
+  "mix": {"seeds": 140, "leaves": 320, "flakes": 0},
+  "wind": {"breeze": 4, "gusts": 90},
   "ground": 30,
   "branches": [
     [[8, 555], [16, 512], [21, 468], [24, 424], [25, 379], [26, 333], [26, 286],

@@ -5,8 +5,8 @@
   "seconds": 26,
   "seed": 3,
   "greeting": {"text": "Season's\nGreetings", "x": 275, "y": 215, "width": 250, "height": 125},
-  "mix": {"seeds": 14, "leaves": 10, "flakes": 1100},
-  "wind": {"breeze": -6, "gusts": 55},
+  "mix": {"seeds": 14, "leaves": 10, "flakes": 1200},
+  "wind": {"breeze": -6, "gusts": 70},
   "ground": 28,
   "branches": [
     [[814, 159], [789, 144], [765, 134], [741, 128], [717, 124], [692, 122], [665, 119],

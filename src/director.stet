@@ -6,7 +6,7 @@ import ./film { Film }
 import ./flight { Flight, to_pixels }
 import ./geometry { Box, Point }
 import ./piece { Frame, Kind, Look, Piece, Pose, Stage, frames_per_second }
-import ./piles { Piles, Shed, Spot }
+import ./piles { Lane, Piles, Shed, Spot }
 import ./wind { Vector, Wind }
 
 // A piece that has found no clear release after this many tries is held back.
@@ -23,9 +23,9 @@ data Cue { kind: Kind, frame: Frame, tries: Int = 0 }
 
 // A piece on its first flight can still be struck out. One that has been shed can't, since others
 // have depended on it, so its whole way down was tried before it left its pile.
-type Origin = released(Cue) | shed(below: Int)
+type Origin = released(Cue) | shed
 
-data Airborne { piece: Piece, flight: Flight, origin: Origin }
+data Airborne { piece: Piece, flight: Flight, lane: Lane, origin: Origin }
 
 type Director {
   stage: Stage,
@@ -88,6 +88,9 @@ fn schedule(card: Card, edit rng: random.Rng) -> List<Cue> {
 // The speed at which a piece is already falling when it comes into view, in pixels a second.
 const entry_speed = 50.0
 
+// If branches caught everything that crossed them, the lower part of a card would be empty.
+const share_among_branches = 0.3
+
 fn Director.release(edit self, cue: Cue) -> Airborne {
   radius = @rng.between(cue.kind.smallest, cue.kind.largest)
   look = Look { kind: cue.kind, radius, shade: u8(@rng.below(256)) }
@@ -97,6 +100,7 @@ fn Director.release(edit self, cue: Cue) -> Airborne {
   Airborne {
     piece: Piece(look, @stage, cue.frame, pose),
     flight: Flight(cue.kind, cue.frame, pose, velocity, edit @rng),
+    lane: if @rng.chance(share_among_branches) { :among_branches } else { :in_the_open },
     origin: :released(cue),
   }
 }
@@ -129,26 +133,16 @@ fn Director.advance_to(edit self, now: Frame) {
 fn Director.step(edit self, take body: Airborne, edit moving: List<Airborne>) {
   body.flight.step(@wind)
   (frame, pose) = (body.flight.frame, body.flight.pose)
+  met = @piles.in_the_way(body.piece, pose.at, body.lane)
+  if met is some(spot) and @land(spot, body, edit moving) { return }
+
   match body.origin {
     :released(cue) => {
-      if @piles.in_the_way(body.piece, pose.at, none) is some(spot) {
-        if not @land(spot, body, edit moving) { @reject(cue, edit moving) }
-        return
-      }
-
-      if not body.piece.fly_to(frame, pose) or went_unseen(body.piece) {
-        return @reject(cue, edit moving)
-      }
+      carries_on = met is none and body.piece.fly_to(frame, pose) and not went_unseen(body.piece)
+      if not carries_on { return @reject(cue, edit moving) }
     }
-    :shed(below) => {
-      // If the pile can't take it, it carries on down in front, by the way that was tried.
-      if @piles.in_the_way(body.piece, pose.at, below) is some(spot)
-          and @land(spot, body, edit moving) {
-        return
-      }
-
-      if not body.piece.fly_to(frame, pose) { panic("a shed piece's way down was tried") }
-    }
+    // If a pile couldn't take it, it carries on down in front, by the way that was tried.
+    :shed => if not body.piece.fly_to(frame, pose) { panic("a shed piece's way down was tried") }
   }
 
   if body.piece.latest().phase is :gone { @gone.push(take body.piece) } else { moving.push(body) }
@@ -165,7 +159,7 @@ fn Director.land(edit self, spot: Spot, body: Airborne, edit moving: List<Airbor
   var launched = List<Airborne>()
   @piles.land(spot, body.piece, body.flight.frame, body.flight.pose, shed => {
     flight = clear_way_down(shed, @wind, edit @rng) else return false
-    launched.push(Airborne { piece: shed.piece, flight, origin: :shed(shed.below) })
+    launched.push(Airborne { piece: shed.piece, flight, lane: shed.lane, origin: :shed })
     true
   }) catch _ {
     return false

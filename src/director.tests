@@ -97,3 +97,15 @@ test "a ledge over the greeting sheds, but only where the way down is clear" {
   expect outcome.film.pieces.count(was_shed_past_the_greeting) >= 5
   expect outcome.film.pieces.size == 800
 }
+
+test "a branch catches some of what crosses it, and lets most by" {
+  scene = Card {
+    ..plain_card(),
+    branches: [slab(-10, 50, 340)],
+    greeting: box(0, 220, 10, 10),
+    weather: still_air,
+  }
+
+  caught = direct(scene).film.pieces.count(piece => piece.latest().pose.at.y < 50 * pixel)
+  expect 10 <= caught < 30
+}

@@ -29,8 +29,8 @@ pub table Side | step: Int {
   front        | 0
 }
 
-// A piece that has just gone over an edge. It can only land again on a stack whose top is `below`.
-pub data Shed { piece: Piece, side: Side, below: Int }
+// A piece that has just gone over an edge. Its lane keeps it from landing again where it was.
+pub data Shed { piece: Piece, side: Side, lane: Lane }
 
 // Names a stack. Level 0 is its column's highest.
 pub data Spot { column: Size, level: Size }
@@ -53,16 +53,29 @@ pub fn Piles.pieces(self) -> List<Piece> {
   @columns.flat_map(column => column.flat_map(stack => stack.pieces.map(piece => piece.value)))
 }
 
-// Returns the stack that a piece would come down on, if its next step were to `to`. It passes in
-// front of any whose top isn't `below`.
-pub fn Piles.in_the_way(self, piece: Piece, to: Point, below: Int?) -> Spot? {
+// Which stacks a piece can come down on. It passes in front of the others.
+pub type Lane =
+  | among_branches  // any of them
+  | in_the_open     // any that isn't on a branch
+  | below(Int)      // any whose top is lower than this y
+
+fn Lane.meets(self, stack: Stack) -> Bool {
+  match self {
+    :among_branches => true
+    :in_the_open => stack.perch.surface is not :branch
+    :below(y) => stack.top() > y
+  }
+}
+
+// Returns the stack that a piece would come down on, if its next step were to `to`.
+pub fn Piles.in_the_way(self, piece: Piece, to: Point, lane: Lane) -> Spot? {
   // A piece that's partly out of the picture meets the column at the edge.
   column = (to.x / column_width).clamp(0, @columns.size - 1)
   from = piece.latest().pose.at
   level = try @columns[column].find_where(stack => {
     from.y <= stack.perch.floor + largest_step
       and to.y + piece.look.kind.half_thickness >= stack.top()
-      and (below is not some(limit) or stack.top() > limit)
+      and lane.meets(stack)
   })
 
   Spot { column, level }
@@ -184,8 +197,8 @@ fn Piles.slide(edit self, from: Spot, onto: Spot, side: Side) {
 
 fn Piles.spill(edit self, from: Spot, side: Side, launch: fn(Shed) -> Bool) {
   piece = @lift(from, @at(from).changed_at + 1)
-  below = @at(from).perch.floor + largest_step
-  if not launch(Shed { piece, side, below }) { fail Refusal.covers_greeting }
+  lane = Lane.below(@at(from).perch.floor + largest_step)
+  if not launch(Shed { piece, side, lane }) { fail Refusal.covers_greeting }
 }
 
 fn Piles.remember(edit self, spot: Spot) {

@@ -27,7 +27,7 @@ fn Bench.drop(edit self, kind: Kind, x: Int, may_shed: Bool = true) {
   above = Pose { at: Point { x: x * pixel, y: -200 } }
   piece = Piece(look, Stage { picture, greeting: @card.greeting }, @frame, above)
   to = Point { x: x * pixel, y: 2000 }
-  spot = @piles.in_the_way(piece, to, none) else panic("there's always the ground")
+  spot = @piles.in_the_way(piece, to, :among_branches) else panic("there's always the ground")
   var launched = List<Shed>()
   @piles.land(spot, piece, @frame + 1, Pose { at: to }, shed => {
     launched.push(shed)
