@@ -58,11 +58,12 @@ pub fn direct(card: Card) -> Outcome {
     now += 1
   }
 
-  Outcome {
-    film: Film(stage, director.piles.pieces() + take director.gone),
-    rejected: director.rejected,
-    held_back: director.held_back,
+  pieces = director.piles.pieces() + take director.gone
+  if pieces.size + director.held_back != card.mix.seeds + card.mix.leaves + card.mix.flakes {
+    panic("every piece of the mix is resting, gone or held back")
   }
+
+  Outcome { film: Film(stage, pieces), rejected: director.rejected, held_back: director.held_back }
 }
 
 // Spreads each kind evenly over the card's seconds. The latest cue comes first.

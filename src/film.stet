@@ -1,5 +1,5 @@
 // The finished animation: every piece that was released, from back to front.
-import ./piece { Frame, Piece, Stage, frames_per_second }
+import ./piece { Frame, Phase, Piece, Stage, frames_per_second }
 
 // How long the last picture is held before the film starts again.
 const hold = 4 * frames_per_second
@@ -18,4 +18,31 @@ pub fn Film.new(stage: Stage, take pieces: List<Piece>) -> Film {
 
 pub fn Film.length(self) -> Frame {
   (@pieces.map(piece => piece.latest().frame).max() else 0) + hold
+}
+
+pub data Census { released: Size = 0, falling: Size = 0, resting: Size = 0, gone: Size = 0 }
+
+spec fn count_in(pieces: [Piece], phase: Phase, frame: Frame) -> Int {
+  pieces.count(piece => piece.phase_at(frame) == phase)
+}
+
+pub fn Film.census(self, frame: Frame) -> Census {
+  claim result.released == result.falling + result.resting + result.gone
+  claim result.released == @pieces.count(piece => piece.keys[0].frame <= frame)
+  claim result.falling == count_in(@pieces, :falling, frame)
+  claim result.resting == count_in(@pieces, :resting, frame)
+  claim result.gone == count_in(@pieces, :gone, frame)
+
+  var census = Census {}
+  for piece in @pieces {
+    if piece.keys[0].frame <= frame { census.released += 1 }
+    phase = piece.phase_at(frame) else continue
+    match phase {
+      :falling => census.falling += 1
+      :resting => census.resting += 1
+      :gone => census.gone += 1
+    }
+  }
+
+  census
 }

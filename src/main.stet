@@ -1,4 +1,4 @@
-// seedfall CARD [-o FILE] [--seed N]
+// seedfall CARD [-o FILE] [--seed N] [--counts]
 //
 // Reads a card's description, and writes the card as an animated SVG.
 import cli
@@ -8,12 +8,14 @@ import ./animation
 import ./backdrop
 import ./card { Card }
 import ./director
+import ./report
 
 // Makes an animated card of seeds, leaves and snow that fall around a greeting.
 data Options {
   card: cli.FileOrDash,  // the card's description in JSON, or - for standard input
   out: cli.File?,        // save to this file instead of printing
   seed: Int?,            // use this seed instead of the card's
+  counts: Bool,          // write how many pieces are where at each second, instead of the picture
 }
 
 Options is cli.Cli { card as "CARD", out as "-o --out FILE" }
@@ -40,7 +42,12 @@ fn run(options: Options) {
   var wanted = read_card(options)
   if options.seed is some(seed) { wanted.seed = seed }
   outcome = director.direct(wanted)
-  output = backdrop.document(wanted, animation.animate(outcome.film))
+  output = if options.counts {
+    report.counts(outcome)
+  } else {
+    backdrop.document(wanted, animation.animate(outcome.film))
+  }
+
   io.save_or_print(options.out?.path(), add => add(output)) catch e {
     fail Failure.write_failed("couldn't write the output: {e}")
   }

@@ -65,3 +65,19 @@ test "the user is told of pieces that were held back" with scenarios {
       == CommandResult { stderr: "seedfall: held back 2 of the mix, for want of a clear path\n" }
   })
 }
+
+test "--counts accounts for every piece at each second" with scenarios {
+  with_tool(() => {
+    lines = run_command("card --counts").stdout.lines().map(line => "{line}")
+    expect lines[0] == "  second released  falling  resting     gone"
+    rows = lines[1..lines.size - 1].map(
+      line => line.words().map(word => word.to_int() else panic("{line}"))
+    )
+    for second, row in rows {
+      expect row[0] == second and row[1] == row[2] + row[3] + row[4]
+    }
+
+    expect rows[2][2] > 0 and rows[rows.size - 1][1..3] == [9, 0]
+    expect lines[lines.size - 1].starts_with("9 released, 0 held back, ")
+  })
+}

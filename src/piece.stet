@@ -76,6 +76,24 @@ pub fn Piece.new(look: Look, stage: Stage, frame: Frame, pose: Pose) -> Piece {
 
 pub fn Piece.latest(self) -> Key { @keys[@keys.size - 1] }
 
+// Returns none until the piece is released.
+pub fn Piece.phase_at(self, frame: Frame) -> Phase? {
+  claim (result is none) == (frame < @keys[0].frame)
+
+  // It's the phase of the key that the piece passed most recently.
+  claim if result is some(phase) {
+    any i in 0..@keys.size {
+      @keys[i].phase == phase
+        and @keys[i].frame <= frame
+        and every later in i + 1..@keys.size { frame < @keys[later].frame }
+    }
+  }
+
+  if frame < @keys[0].frame { return none }
+  passed = @keys.find_last_where(key => key.frame <= frame) else panic("the first key has passed")
+  @keys[passed].phase
+}
+
 pub fn Piece.can_reach(self, to: Point) -> Bool {
   @stage.greeting.lets_pass(@latest().pose.at, to, @look.radius)
 }

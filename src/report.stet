@@ -1,0 +1,17 @@
+// The table that --counts prints.
+import ./director { Outcome }
+import ./film { Census }
+import ./piece { frames_per_second }
+
+pub fn counts(outcome: Outcome) -> Text {
+  var text = "  second released  falling  resting     gone\n"
+  for second in 0..=outcome.film.length() / frames_per_second {
+    Census { released, falling, resting, gone } = outcome.film.census(second * frames_per_second)
+    cells = [second, released, falling, resting, gone].map(number => "{number}".pad_start(8))
+    text.add("{cells.join(" ")}\n")
+  }
+
+  text.add("{outcome.film.pieces.size} released, {outcome.held_back} held back, ")
+  text.add("{outcome.rejected.with_noun("try", "tries")} rejected\n")
+  text
+}
