@@ -109,3 +109,32 @@ test "a branch catches some of what crosses it, and lets most by" {
   caught = direct(scene).film.pieces.count(piece => piece.latest().pose.at.y < 50 * pixel)
   expect 10 <= caught < 30
 }
+
+type Small = Int where 1 <= it <= 120
+
+test "any small card in any weather is finished, with every piece accounted for" (
+  width: Small,
+  height: Small,
+  corners: List<(u8, u8)>,
+  weather: Weather,
+  seed: Int,
+) {
+  greeting = box(width / 2, height / 2, 1, 1)
+  points = corners.first_items(8).map(((x, y)) => Point { x: Int(x) * 5, y: Int(y) * 5 })
+  var ledges = List<Outline>()
+  if points.size >= 3 and not greeting.overlaps(points) { ledges.push(points) }
+  outcome = direct(Card {
+    ..plain_card(),
+    width: width * pixel,
+    height: height * pixel,
+    ground: height * pixel,
+    greeting,
+    ledges,
+    mix: Mix { seeds: 3, leaves: 6, flakes: 12 },
+    weather,
+    seed,
+  })
+
+  census = outcome.film.census(outcome.film.length())
+  expect census.falling == 0 and census.resting + census.gone + outcome.held_back == 21
+}

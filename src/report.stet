@@ -12,6 +12,6 @@ pub fn counts(outcome: Outcome) -> Text {
   }
 
   text.add("{outcome.film.pieces.size} released, {outcome.held_back} held back, ")
-  text.add("{outcome.rejected.with_noun("try", "tries")} rejected\n")
+  text.add("{outcome.rejected} rejected\n")
   text
 }

@@ -31,3 +31,9 @@ expect_text err 'no such file or folder'
 
 expect_exit 0 "$PROGRAM" --help
 expect_text out usage
+
+# A card of the longest time, with deep piles.
+sed -e 's/"flakes": 1200/"flakes": 20000/' -e 's/"seconds": 26/"seconds": 3600/' \
+  "$cards/winter.json" > long.json
+expect_exit 0 "$PROGRAM" long.json --counts
+expect_text out '20024 released, 0 held back'

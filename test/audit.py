@@ -1,0 +1,180 @@
+#!/usr/bin/env python3
+"""Reads the SVGs that the built program writes, as a viewer would, and checks the rules on them."""
+import json
+import math
+import os
+import random
+import re
+import subprocess
+import xml.etree.ElementTree as ET
+from collections import defaultdict
+from pathlib import Path
+
+SVG = "{http://www.w3.org/2000/svg}"
+
+# Lengths are in the SVG's units, which are tenths of a pixel. Resting pieces touch if their middles
+# are this close, which is less than the smallest pieces' radii allow.
+ON_SCENERY = 36
+ON_PIECE = 70
+
+
+def run(card, *options):
+    done = subprocess.run([os.environ["PROGRAM"], "-", *options], input=json.dumps(card),
+                          capture_output=True, text=True)
+    assert done.returncode == 0, done.stderr
+    return done.stdout
+
+
+def numbers(text):
+    return [float(number) for number in re.findall(r"-?[\d.]+", text)]
+
+
+def pairs(text):
+    flat = numbers(text)
+    return list(zip(flat[::2], flat[1::2]))
+
+
+def edges(corners):
+    return list(zip(corners, corners[1:] + corners[:1]))
+
+
+def distance(point, a, b):
+    """From a point to the segment between a and b."""
+    dx, dy = b[0] - a[0], b[1] - a[1]
+    along = ((point[0] - a[0]) * dx + (point[1] - a[1]) * dy) / (dx * dx + dy * dy or 1)
+    along = min(1, max(0, along))
+    return math.dist(point, (a[0] + along * dx, a[1] + along * dy))
+
+
+def reach(sprite):
+    """How far a drawing extends from its origin. A curve stays among its control points."""
+    def extent(shape):
+        if shape.tag == SVG + "circle":
+            assert "cx" not in shape.attrib and "cy" not in shape.attrib
+            return float(shape.get("r"))
+        assert set(re.findall("[A-Za-z]", shape.get("d"))) <= set("MLQCZ")
+        return max(math.hypot(*point) for point in pairs(shape.get("d")))
+    return max(extent(shape) + float(shape.get("stroke-width", 0)) / 2 for shape in sprite)
+
+
+def enters(a, b, box, margin):
+    """Whether the segment from a to b goes inside the box, once that's grown by the margin."""
+    first, last = 0, 1
+    for start, end, (low, high) in zip(a, b, box):
+        low, high = low - margin, high + margin
+        if start == end:
+            if not low < start < high:
+                return False
+        else:
+            enter, leave = sorted((edge - start) / (end - start) for edge in (low, high))
+            first, last = max(first, enter), min(last, leave)
+    return first < last
+
+
+class Piece:
+    def __init__(self, group, reaches):
+        for motion in group.iter(SVG + "animateTransform"):
+            times = numbers(motion.get("keyTimes"))
+            assert times[0] == 0 and times[-1] == 1 and times == sorted(set(times))
+            assert len(times) == len(motion.get("values").split(";"))
+            assert (motion.get("type") == "translate") == (motion is group[0])
+            if motion.get("type") == "scale":
+                assert all(0 < factor <= 1 for factor in numbers(motion.get("values")))
+        use = next(group.iter(SVG + "use"))
+        self.radius = reaches[use.get("href")[1:]] * numbers(use.get("transform"))[0]
+        self.length = round(numbers(group[0].get("dur"))[0] * 10)
+        frames = [round(time * self.length) for time in numbers(group[0].get("keyTimes"))]
+        points = pairs(group[0].get("values"))
+        self.steps = list(zip(frames, frames[1:], points, points[1:]))
+        self.released = next(start for start, _, a, b in self.steps if a != b)
+
+
+def audit(card):
+    root = ET.fromstring(run(card))
+    named = {element.get("id"): element for element in root.iter()}
+    reaches = {sprite.get("id"): reach(sprite) for sprite in next(root.iter(SVG + "defs"))}
+    assert max(reaches.values()) <= 100, reaches
+    pieces = [Piece(group, reaches) for group in named["pieces"].findall(SVG + "g")]
+    x, y, width, height = (10 * card["greeting"][key] for key in ("x", "y", "width", "height"))
+    greeting = (x, x + width), (y, y + height)
+    picture = (0, 10 * card["width"]), (0, 10 * card["height"])
+
+    rests, exits = [], []
+    for piece in pieces:
+        assert not enters(piece.steps[0][2], piece.steps[0][2], picture, piece.radius), "pops up"
+        for start, end, a, b in piece.steps:
+            assert not enters(a, b, greeting, piece.radius), f"covers the greeting at {start}"
+            if a == b and start > piece.released:
+                until = math.inf if end == piece.length else end
+                if enters(a, a, picture, piece.radius):
+                    rests.append((start, until, a))
+                else:
+                    assert until == math.inf, "comes back"
+                    exits.append(start)
+
+    check_support(card, rests)
+    check_counts(card, pieces, rests, exits)
+    return sum(until != math.inf for _, until, _ in rests)
+
+
+def check_support(card, rests):
+    ground = 10 * (card["height"] - card["ground"])
+    scenery = [edge for outline in card["branches"] + card["ledges"]
+               for edge in edges([(10 * x, 10 * y) for x, y in outline])]
+    cells = defaultdict(list)
+    for rest in rests:
+        cells[rest[2][0] // ON_PIECE, rest[2][1] // ON_PIECE].append(rest)
+    for start, end, at in rests:
+        column, row = at[0] // ON_PIECE, at[1] // ON_PIECE
+        nearby = (rest for dx in (-1, 0, 1) for dy in (0, 1) for rest in cells[column + dx, row + dy])
+        assert (0 < ground - at[1] <= ON_SCENERY
+                or any(since <= start and end <= until and under[1] > at[1]
+                       and math.dist(at, under) <= ON_PIECE for since, until, under in nearby)
+                or any(distance(at, a, b) <= ON_SCENERY for a, b in scenery)), f"floats at {at}"
+
+
+def check_counts(card, pieces, rests, exits):
+    _, *rows, summary = run(card, "--counts").splitlines()
+    for row in rows:
+        frame = 10 * numbers(row)[0]
+        released = sum(piece.released <= frame for piece in pieces)
+        falling = sum(a != b and start <= frame < end
+                      for piece in pieces for start, end, a, b in piece.steps)
+        resting = sum(start <= frame < end for start, end, _ in rests)
+        gone = sum(start <= frame for start in exits)
+        assert numbers(row)[1:] == [released, falling, resting, gone], row
+        assert released == falling + resting + gone
+    released, held_back, _ = numbers(summary)
+    assert released == len(pieces) and released + held_back == sum(card["mix"].values())
+
+
+def random_card(rng):
+    """A small, crowded card, with a ledge on top of the greeting and jagged scenery around it."""
+    width, height = rng.randint(150, 320), rng.randint(150, 260)
+    left, top = rng.randint(0, width - 60), rng.randint(40, height - 60)
+    right, bottom = left + 60, top + 30
+
+    def jagged():
+        x0, y0, x1, y1 = rng.choice([(-20, 0, left, height), (right, 0, width + 20, height),
+                                     (0, -20, width, top), (0, bottom, width, height)])
+        return [[rng.randint(x0, x1), rng.randint(y0, y1)] for _ in range(rng.randint(3, 6))]
+
+    eave = rng.randint(0, 20)
+    return {
+        "width": width, "height": height, "ground": rng.randint(0, 30),
+        "greeting": {"text": "<Joy> & \"peace\"", "x": left, "y": top, "width": 60, "height": 30},
+        "ledges": [[[left - eave, top - 9], [right + eave, top - 9], [right, top], [left, top]], jagged()],
+        "branches": [jagged(), jagged()],
+        "mix": {"seeds": rng.randint(0, 60), "leaves": rng.randint(0, 200), "flakes": rng.randint(0, 500)},
+        "wind": {"breeze": rng.randint(-40, 40), "gusts": rng.choice([0, 30, 80, 400])},
+        "seconds": rng.choice([1, 8, 20]), "seed": rng.getrandbits(40),
+    }
+
+
+examples = sorted((Path(__file__).parent.parent / "cards").glob("*.json"))
+assert examples
+for example in examples:
+    assert audit(json.loads(example.read_text())) > 0, f"nothing in {example.name} is shed"
+for seed in range(25):
+    print("random card", seed)
+    audit(random_card(random.Random(seed)))
