@@ -9,7 +9,7 @@ pub type Frame = Int where 0 <= it <= 1_000_000_000_000
 // A resting piece adds twice its `half_thickness` to a pile. It's drawn larger than that, so the
 // pieces in a pile overlap.
 pub table Kind | half_thickness: Radius | smallest: Radius | largest: Radius {
-  seed         | 12                     | 150              | 190
+  seed         | 12                     | 180              | 225
   leaf         | 18                     | 120              | 170
   flake        | 13                     | 42               | 66
 }
