@@ -15,3 +15,20 @@
    long as it rests.
 4. A pile that grows too steep sheds.
 5. The same card and seed always give me the same picture.
+
+## Other rules
+- A piece that finds no clear release in 200 tries is held back. It isn't counted as released. The
+  command says how many on standard error, and still succeeds.
+- Pieces come in over the top, and at a side where the wind blows inward.
+- The scenery is flat. Pieces pass in front of sides, undersides and tops steeper than about 39°,
+  and may miss a top that's under 7 pixels wide. The ground is in front of everything.
+- Three in ten releases can be caught by a branch. A piece that has been shed always can.
+- A pile is too steep where it drops more than 6.6 pixels in 7, or is that deep at a ledge's end. On
+  a branch it's also too steep when it's over 11.6 pixels deep, and then sheds over the front.
+- Nothing slides off the side of the card. A pile is taken to go on beyond it.
+- A piece that's sliding counts as falling.
+- A shed piece that the pile below can't take, because of the greeting or an avalanche that's under
+  way, falls on in front of it, and may leave by the bottom of the picture.
+- The film runs until the last piece is down, and then for four seconds more. In the last of those
+  the pieces fade, and then it starts again.
+- An unknown field in a card is an error, and so is an output file that's the card itself.
