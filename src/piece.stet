@@ -60,6 +60,7 @@ pub proof fn never_covers_the_greeting(piece: Piece, i: Int, part: Int, whole: I
   spec to = piece.keys[i].pose.at
   claim not is_covered(piece.stage.greeting, from, to, piece.look.radius, part, whole)
 
+  // Piece claims that each of its steps was let past, which is all that this lemma needs.
   passing_never_covers(piece.stage.greeting, from, to, piece.look.radius, part, whole)
 }
 
