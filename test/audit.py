@@ -49,6 +49,7 @@ def distance(point, a, b):
 def reach(sprite):
     """How far a drawing extends from its origin. A curve stays among its control points."""
     def extent(shape):
+        assert "transform" not in shape.attrib
         if shape.tag == SVG + "circle":
             assert "cx" not in shape.attrib and "cy" not in shape.attrib
             return float(shape.get("r"))
@@ -71,17 +72,44 @@ def enters(a, b, box, margin):
     return first < last
 
 
+def transform(element):
+    """The name and the numbers of an element's one transform."""
+    name, arguments = re.fullmatch(r"(\w+)\(([-\d. ]+)\)", element.get("transform")).groups()
+    return name, numbers(arguments)
+
+
 class Piece:
+    """Nested groups, of which the outermost places the piece and the others turn or squash it."""
+
     def __init__(self, group, reaches):
-        for motion in group.iter(SVG + "animateTransform"):
-            times = numbers(motion.get("keyTimes"))
-            assert times[0] == 0 and times[-1] == 1 and times == sorted(set(times))
-            assert len(times) == len(motion.get("values").split(";"))
-            assert (motion.get("type") == "translate") == (motion is group[0])
-            if motion.get("type") == "scale":
-                assert all(0 < factor <= 1 for factor in numbers(motion.get("values")))
-        use = next(group.iter(SVG + "use"))
-        self.radius = reaches[use.get("href")[1:]] * numbers(use.get("transform"))[0]
+        layer = group
+        while layer.tag == SVG + "g":
+            assert set(layer.attrib) == {"transform"}
+            name, still = transform(layer)
+            *motions, inner = layer
+            poses = [still]
+            for motion in motions:
+                assert motion.tag == SVG + "animateTransform" and len(motions) == 1
+                assert set(motion.attrib) == {"attributeName", "type", "values", "keyTimes", "dur", "repeatCount"}
+                assert (motion.get("attributeName"), motion.get("type")) == ("transform", name)
+                assert motion.get("dur") == group[0].get("dur")
+                times = numbers(motion.get("keyTimes"))
+                poses = [numbers(value) for value in motion.get("values").split(";")]
+                assert times[0] == 0 and times[-1] == 1 and times == sorted(set(times))
+                assert len(times) == len(poses)
+                assert still == poses[-1], "the still picture isn't the film's last"
+
+            # A rotation with more numbers would be about some other point.
+            assert (name == "translate") == (layer is group)
+            assert all(len(pose) == {"translate": 2, "rotate": 1, "scale": 2}[name] for pose in poses)
+            if name == "scale":
+                assert all(0 < factor <= 1 for pose in poses for factor in pose), "is stretched"
+            layer = inner
+
+        assert layer.tag == SVG + "use" and set(layer.attrib) == {"href", "fill", "transform"}
+        name, (scale,) = transform(layer)
+        assert name == "scale"
+        self.radius = reaches[layer.get("href")[1:]] * scale
         self.length = round(numbers(group[0].get("dur"))[0] * 10)
         frames = [round(time * self.length) for time in numbers(group[0].get("keyTimes"))]
         points = pairs(group[0].get("values"))
@@ -89,15 +117,21 @@ class Piece:
         self.released = next(start for start, _, a, b in self.steps if a != b)
 
 
-def audit(card):
-    root = ET.fromstring(run(card))
+def audit(card, svg):
+    """Checks the SVG that was made from a card, and returns how many times a piece was shed."""
+    root = ET.fromstring(svg)
     named = {element.get("id"): element for element in root.iter()}
     reaches = {sprite.get("id"): reach(sprite) for sprite in next(root.iter(SVG + "defs"))}
     assert max(reaches.values()) <= 100, reaches
-    pieces = [Piece(group, reaches) for group in named["pieces"].findall(SVG + "g")]
+    fading, *groups = named["pieces"]
+    pieces = [Piece(group, reaches) for group in groups]
+    assert all(group[0].get("dur") == fading.get("dur") for group in groups), "out of step"
     x, y, width, height = (10 * card["greeting"][key] for key in ("x", "y", "width", "height"))
     greeting = (x, x + width), (y, y + height)
     picture = (0, 10 * card["width"]), (0, 10 * card["height"])
+
+    check_backdrop(card, root, named)
+    check_lettering(card, named["greeting"], greeting)
 
     rests, exits = [], []
     for piece in pieces:
@@ -115,6 +149,42 @@ def audit(card):
     check_support(card, rests)
     check_counts(card, pieces, rests, exits)
     return sum(until != math.inf for _, until, _ in rests)
+
+
+def outlines(card, field):
+    return [[(round(10 * x), round(10 * y)) for x, y in outline] for outline in card[field]]
+
+
+def check_backdrop(card, root, named):
+    """The other checks take the card's word for where things are, so the SVG has to agree."""
+    width, height, depth = (10 * card[key] for key in ("width", "height", "ground"))
+    window = root.find(SVG + "svg")
+    assert numbers(root.get("viewBox")) == [0, 0, width, height]
+    assert window.attrib == {"width": str(width), "height": str(height)}
+    layers = [layer.get("id") for layer in window if layer.tag != SVG + "defs"]
+    assert layers == [None, "branches", "ledges", "ground", "pieces", "greeting"]
+    in_pieces = {element for group in named["pieces"] for element in group.iter()}
+    assert all("transform" not in element.attrib for element in set(root.iter()) - in_pieces), "is shifted"
+    assert [float(named["ground"].get(key, 0)) for key in ("x", "y", "width", "height")] \
+        == [0, height - depth, width, depth]
+    for field in "branches", "ledges":
+        assert [pairs(shape.get("points")) for shape in named[field]] == outlines(card, field), "scenery differs"
+        assert all(shape.get("fill-rule") == "evenodd" for shape in named[field])
+
+
+def check_lettering(card, group, box):
+    """Letters are taken to reach 0.9 of their size above the baseline, and 0.3 below."""
+    (left, right), (top, bottom) = box
+    assert [line.text or "" for line in group] == card["greeting"]["text"].split("\n")
+    assert group.get("text-anchor") == "middle"
+    clear_from, widest = top, 0
+    for line in group:
+        assert set(line.attrib) == {"x", "y", "font-size", "textLength", "lengthAdjust"}
+        x, y, size, length = (float(line.get(key)) for key in ("x", "y", "font-size", "textLength"))
+        assert x == (left + right) / 2 and length <= right - left, "lettering is out of place"
+        assert clear_from <= y - 0.9 * size and y + 0.3 * size <= bottom, "lettering is out of place"
+        clear_from, widest = y + 0.3 * size, max(widest, length)
+    assert widest > 0.8 * (right - left) or len(group) * size > 0.7 * (bottom - top), "lettering is small"
 
 
 def check_support(card, rests):
@@ -171,10 +241,46 @@ def random_card(rng):
     }
 
 
+def expect_fault(complaint, card, svg):
+    try:
+        audit(card, svg)
+    except AssertionError as fault:
+        assert complaint in str(fault), f"expected {complaint!r}, but got {fault!r}"
+    else:
+        raise AssertionError(f"the audit missed a fault: {complaint}")
+
+
+def check_the_audit():
+    """Spoils a good SVG in one way at a time, to show that the audit would notice."""
+    card = {
+        "width": 210, "height": 200, "ground": 20, "seconds": 4, "branches": [],
+        "greeting": {"text": "Hi", "x": 160, "y": 20, "width": 40, "height": 20},
+        "ledges": [[[0, 100], [70, 100], [70, 110], [0, 110]], [[28, 110], [38, 110], [38, 180], [28, 180]]],
+        "mix": {"leaves": 4, "flakes": 30},
+    }
+    svg = run(card)
+    audit(card, svg)
+    for complaint, pattern, replacement in [
+        ("still picture", r"translate\(.*?\)", "translate(1800 300)"),
+        ("still picture", r"rotate\((.*?)\)", r"rotate(\1 900 900)"),
+        ("is stretched", r'(type="scale" values=")1', r"\g<1>3"),
+        ("is shifted", r"id='pieces'", "id='pieces' transform='translate(90 0)'"),
+        ("is shifted", r'id="greeting"', 'id="greeting" transform="translate(90 0)"'),
+        ("scenery differs", r"700,1000", "700,990"),
+        ("lettering is out of place", r'<text x="[\d.]+"', '<text x="1500"'),
+        ("lettering is out of place", r'(<text x="[\d.]+") y="[\d.]+"', r'\1 y="390"'),
+        ("lettering is small", r'font-size=".*?" textLength=".*?"', 'font-size="9" textLength="9"'),
+    ]:
+        expect_fault(complaint, card, re.sub(pattern, replacement, svg, count=1))
+
+
+check_the_audit()
 examples = sorted((Path(__file__).parent.parent / "cards").glob("*.json"))
 assert examples
 for example in examples:
-    assert audit(json.loads(example.read_text())) > 0, f"nothing in {example.name} is shed"
+    card = json.loads(example.read_text())
+    assert audit(card, run(card)) > 0, f"nothing in {example.name} is shed"
 for seed in range(25):
     print("random card", seed)
-    audit(random_card(random.Random(seed)))
+    card = random_card(random.Random(seed))
+    audit(card, run(card))
