@@ -7,15 +7,19 @@ import random
 import re
 import subprocess
 import xml.etree.ElementTree as ET
-from collections import defaultdict
+from collections import defaultdict, namedtuple
+from fractions import Fraction
 from pathlib import Path
 
 SVG = "{http://www.w3.org/2000/svg}"
 
-# Lengths are in the SVG's units, which are tenths of a pixel. Resting pieces touch if their middles
-# are this close, which is less than the smallest pieces' radii allow.
-ON_SCENERY = 36
-ON_PIECE = 70
+# Lengths are in the SVG's units, which are tenths of a pixel. Pieces rest in narrow columns, and each
+# adds twice its half thickness to a pile.
+COLUMN = 70
+HALF_THICKNESS = {"samara": 12, "beech": 18, "maple": 18, "oak": 18, "puff": 13, "crystal": 13}
+
+# A piece keeps still from `start` until `end`. It lies on the y of its `underside`.
+Rest = namedtuple("Rest", "start end column underside upper_side")
 
 
 def run(card, *options):
@@ -36,14 +40,6 @@ def pairs(text):
 
 def edges(corners):
     return list(zip(corners, corners[1:] + corners[:1]))
-
-
-def distance(point, a, b):
-    """From a point to the segment between a and b."""
-    dx, dy = b[0] - a[0], b[1] - a[1]
-    along = ((point[0] - a[0]) * dx + (point[1] - a[1]) * dy) / (dx * dx + dy * dy or 1)
-    along = min(1, max(0, along))
-    return math.dist(point, (a[0] + along * dx, a[1] + along * dy))
 
 
 def reach(sprite):
@@ -110,11 +106,21 @@ class Piece:
         name, (scale,) = transform(layer)
         assert name == "scale"
         self.radius = reaches[layer.get("href")[1:]] * scale
+        self.half_thickness = HALF_THICKNESS[layer.get("href")[1:]]
         self.length = round(numbers(group[0].get("dur"))[0] * 10)
         frames = [round(time * self.length) for time in numbers(group[0].get("keyTimes"))]
         points = pairs(group[0].get("values"))
         self.steps = list(zip(frames, frames[1:], points, points[1:]))
         self.released = next(start for start, _, a, b in self.steps if a != b)
+
+    def rest(self, start, end, at):
+        column = int(at[0] // COLUMN)
+        assert math.hypot(at[0] - middle(column), self.half_thickness) < self.radius, "doesn't touch"
+        return Rest(start, end, column, at[1] + self.half_thickness, at[1] - self.half_thickness)
+
+
+def middle(column):
+    return column * COLUMN + COLUMN // 2
 
 
 def audit(card, svg):
@@ -141,14 +147,15 @@ def audit(card, svg):
             if a == b and start > piece.released:
                 until = math.inf if end == piece.length else end
                 if enters(a, a, picture, piece.radius):
-                    rests.append((start, until, a))
+                    rests.append(piece.rest(start, until, a))
                 else:
                     assert until == math.inf, "comes back"
                     exits.append(start)
 
-    check_support(card, rests)
+    floors = [floors_at(card, middle(column)) for column in range(card["width"] * 10 // COLUMN)]
+    check_support(floors, rests)
     check_counts(card, pieces, rests, exits)
-    return sum(until != math.inf for _, until, _ in rests)
+    return sum(rest.end != math.inf for rest in rests)
 
 
 def outlines(card, field):
@@ -187,20 +194,40 @@ def check_lettering(card, group, box):
     assert widest > 0.8 * (right - left) or len(group) * size > 0.7 * (bottom - top), "lettering is small"
 
 
-def check_support(card, rests):
+def is_inside(outline, x, y):
+    """Casts a ray to the left, where the program looks up and down."""
+    return sum((ay <= y) != (by <= y) and ax + (y - ay) * (bx - ax) / (by - ay) < x
+               for (ax, ay), (bx, by) in edges(outline)) % 2 == 1
+
+
+def floors_at(card, x):
+    """Maps each y that a piece may lie on to what's there: the ground, or an edge that isn't steep,
+    with its own shape just below it and open air just above."""
     ground = 10 * (card["height"] - card["ground"])
-    scenery = [edge for outline in card["branches"] + card["ledges"]
-               for edge in edges([(10 * x, 10 * y) for x, y in outline])]
-    cells = defaultdict(list)
+    shapes = [(field, outline) for field in ("ledges", "branches") for outline in outlines(card, field)]
+    x += Fraction(1, 10**12)  # That misses every corner.
+    just = Fraction(1, 10**6)
+    found = {ground: "ground"}
+    for field, outline in shapes:
+        for (ax, ay), (bx, by) in edges(outline):
+            if min(ax, bx) < x < max(ax, bx) and 5 * abs(by - ay) <= 4 * abs(bx - ax):
+                y = ay + (x - ax) * (by - ay) / (bx - ax)
+                floor = math.floor(y + just + Fraction(1, 2))
+                if (0 < floor < ground and is_inside(outline, x, y + just)
+                        and not any(is_inside(other, x, y - just) for _, other in shapes)):
+                    found.setdefault(floor, field)
+    return found
+
+
+def check_support(floors, rests):
+    """Each piece lies exactly on a floor, or on a piece that's there for the whole of its rest."""
+    by_upper_side = defaultdict(list)
     for rest in rests:
-        cells[rest[2][0] // ON_PIECE, rest[2][1] // ON_PIECE].append(rest)
-    for start, end, at in rests:
-        column, row = at[0] // ON_PIECE, at[1] // ON_PIECE
-        nearby = (rest for dx in (-1, 0, 1) for dy in (0, 1) for rest in cells[column + dx, row + dy])
-        assert (0 < ground - at[1] <= ON_SCENERY
-                or any(since <= start and end <= until and under[1] > at[1]
-                       and math.dist(at, under) <= ON_PIECE for since, until, under in nearby)
-                or any(distance(at, a, b) <= ON_SCENERY for a, b in scenery)), f"floats at {at}"
+        by_upper_side[rest.column, rest.upper_side].append(rest)
+    for rest in rests:
+        assert (rest.underside in floors[rest.column]
+                or any(under.start <= rest.start and rest.end <= under.end
+                       for under in by_upper_side[rest.column, rest.underside])), f"floats: {rest}"
 
 
 def check_counts(card, pieces, rests, exits):
@@ -210,9 +237,9 @@ def check_counts(card, pieces, rests, exits):
         released = sum(piece.released <= frame for piece in pieces)
         falling = sum(a != b and start <= frame < end
                       for piece in pieces for start, end, a, b in piece.steps)
-        resting = sum(start <= frame < end for start, end, _ in rests)
+        resting = sum(rest.start <= frame < rest.end for rest in rests)
         gone = sum(start <= frame for start in exits)
-        assert numbers(row)[1:] == [released, falling, resting, gone], row
+        assert numbers(row)[1:] == [released, falling, resting, gone], f"miscounted: {row}"
         assert released == falling + resting + gone
     released, held_back, _ = numbers(summary)
     assert released == len(pieces) and released + held_back == sum(card["mix"].values())
@@ -272,6 +299,24 @@ def check_the_audit():
         ("lettering is small", r'font-size=".*?" textLength=".*?"', 'font-size="9" textLength="9"'),
     ]:
         expect_fault(complaint, card, re.sub(pattern, replacement, svg, count=1))
+
+    def with_flakes(*places):
+        """The same card, with only these flakes, which come to rest in the first second."""
+        length = re.search(r'dur=".*?"', svg)[0]
+        flakes = "".join(
+            f"<g transform='translate({x} {y})'><animateTransform attributeName='transform' type='translate' "
+            f"values='{x} -50;{x} {y};{x} {y}' keyTimes='0;.05;1' {length} repeatCount='indefinite'/>"
+            f"<use href='#puff' fill='#fff' transform='scale(0.5)'/></g>" for x, y in places)
+        return re.sub(r"(<animate .*?/>).*(</g>\s*<g id=.greeting)", rf"\1{flakes}\2", svg, flags=re.S)
+
+    # The first of these is well supported, and only differs from what --counts says.
+    expect_fault("miscounted", card, with_flakes((105, 987), (110, 961), (1000, 1787)))
+    expect_fault("floats", card, with_flakes((105, 1113)))  # hanging under the ledge
+    expect_fault("floats", card, with_flakes((105, 1087)))  # lying on its underside
+    expect_fault("floats", card, with_flakes((315, 1087)))  # on the post's top, which the ledge covers
+    expect_fault("floats", card, with_flakes((390, 1400)))  # on the post's side
+    expect_fault("floats", card, with_flakes((720, 987)))  # past the ledge's end
+    expect_fault("floats", card, with_flakes((105, 987), (105, 960)))  # a hair above another
 
 
 check_the_audit()
