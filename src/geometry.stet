@@ -55,33 +55,111 @@ pub proof fn passing_never_covers(
   claim not is_covered(box, from, to, radius, part, whole)
 }
 
-// A place where an outline crosses a vertical line. `slope` is the edge's fall over its run.
-pub data Crossing { y: F64, slope: F64 }
+// A side of an outline. Its ends are in order of x, whichever way the outline goes round.
+pub data Edge { left: Point, right: Point } where left.x <= right.x
+
+pub fn edges(outline: Outline) -> List<Edge> {
+  claim result.size == outline.size
+  claim every i, edge in result {
+    (edge.left, edge.right) == (outline[i], outline[(i + 1) % outline.size])
+      or (edge.right, edge.left) == (outline[i], outline[(i + 1) % outline.size])
+  }
+
+  List.filled_by(outline.size, i => {
+    (a, b) = (outline[i], outline[(i + 1) % outline.size])
+    if a.x <= b.x { Edge { left: a, right: b } } else { Edge { left: b, right: a } }
+  })
+}
+
+// Whether an edge passes over the point (x, y + 1/2). Both sides are multiplied by twice its run.
+pub spec fn passes_over(edge: Edge, x: Int, y: Int) -> Bool {
+  Edge { left, right } = edge
+  left.x <= x < right.x
+    and 2 * (left.y * (right.x - x) + right.y * (x - left.x)) < (2 * y + 1) * (right.x - left.x)
+}
+
+// Whether the point (x, y + 1/2) is inside a shape, by the even-odd rule that it's filled with.
+pub spec fn is_solid_under(sides: [Edge], x: Int, y: Int) -> Bool {
+  sides.count(edge => passes_over(edge, x, y)) % 2 == 1
+}
+
+// Whether an edge crosses the vertical line at x within half a unit of y.
+pub spec fn passes_through(edge: Edge, x: Int, y: Int) -> Bool {
+  passes_over(edge, x, y) and not passes_over(edge, x, y - 1)
+}
+
+// Where an edge crosses a vertical line, to the nearest unit. It's worked out in whole numbers, so
+// two shapes that share an edge agree on it, and no gap opens between them.
+fn Edge.y_at(self, x: Coordinate) -> Int? {
+  claim every y: Int {
+    passes_over(self, x, y) == (result is some(found) and found <= y)
+  }
+
+  claim if result is some(found) { passes_through(self, x, found) }
+
+  if not (@left.x <= x < @right.x) { return none }
+  run = @right.x - @left.x
+  @left.y + (2 * (@right.y - @left.y) * (x - @left.x) + run).floor_div(2 * run)
+}
+
+// A place where an outline crosses a vertical line.
+pub data Crossing { y: Int, edge: Edge }
 
 // Returns the crossings from the top down. The shape is solid from the first to the second, from
 // the third to the fourth, and so on.
-pub fn crossings(outline: Outline, x: F64) -> List<Crossing> {
-  var found = List<Crossing>()
-  for index, from in outline {
-    to = outline[(index + 1) % outline.size]
-    if (F64(from.x) <= x) == (F64(to.x) <= x) { continue }
-    slope = F64(to.y - from.y) / F64(to.x - from.x)
-    found.push(Crossing { y: F64(from.y) + slope * (x - F64(from.x)), slope })
+pub fn crossings(sides: [Edge], x: Coordinate) -> List<Crossing> {
+  claim every crossing in result {
+    sides.has(crossing.edge) and passes_through(crossing.edge, x, crossing.y)
   }
 
-  found.sort_by(crossing => crossing.y)
+  claim every i in 0..result.size - 1 {
+    if i % 2 == 0 and result[i].y < result[i + 1].y { is_solid_under(sides, x, result[i].y) }
+  }
+
+  var found = List<Crossing>()
+  for at, edge in sides {
+    invariant every crossing in found {
+      sides.has(crossing.edge) and passes_through(crossing.edge, x, crossing.y)
+    }
+
+    invariant every y: Int {
+      found.count(crossing => crossing.y <= y) == sides[..at].count(side => passes_over(side, x, y))
+    }
+
+    if edge.y_at(x) is some(y) { found.push(Crossing { y, edge }) }
+  }
+
+  spec unsorted = found
+  found.sort_by_int(crossing => crossing.y)
+  prove every i in 0..found.size - 1 {
+    if found[i].y < found[i + 1].y {
+      sides.count(side => passes_over(side, x, found[i].y)) == i + 1
+    }
+  } by {
+    count_down_to(found, unsorted, i, found[i].y)
+  }
+
   found
+}
+
+proof fn count_down_to(sorted: [Crossing], unsorted: [Crossing], i: Int, y: Int) {
+  require is_permutation(sorted, unsorted), 0 <= i < sorted.size
+  require every k, crossing in sorted { (crossing.y <= y) == (k <= i) }
+  claim unsorted.count(crossing => crossing.y <= y) == i + 1
+
+  prove sorted[..i + 1].count(crossing => crossing.y <= y) == i + 1
+  prove sorted[i + 1..].count(crossing => crossing.y <= y) == 0
+  prove sorted.count(crossing => crossing.y <= y) == i + 1
 }
 
 // Whether any of the shape is inside the box. A shape that only touches its edge isn't.
 pub fn Box.overlaps(self, outline: Outline) -> Bool {
-  for index, from in outline {
-    if @is_cut_by(from, outline[(index + 1) % outline.size]) { return true }
-  }
+  sides = edges(outline)
+  if sides.any(edge => @is_cut_by(edge.left, edge.right)) { return true }
 
   // No edge enters the box, so the box is wholly inside the shape or wholly outside it.
-  middle = F64(@top + @bottom) / 2.0
-  crossings(outline, F64(@left + @right) / 2.0).count(crossing => crossing.y < middle) % 2 == 1
+  middle = (@top + @bottom) / 2
+  crossings(sides, (@left + @right) / 2).count(crossing => crossing.y <= middle) % 2 == 1
 }
 
 fn Box.is_cut_by(self, from: Point, to: Point) -> Bool {

@@ -16,9 +16,9 @@ test "a step can't jump the box or cut its corner" {
 
 test "a hooked outline is crossed four times" {
   hook: Outline = [at(0, 0), at(100, 50), at(20, 50), at(20, 80), at(100, 80), at(0, 100)]
-  expect crossings(hook, 50.0).map(crossing => crossing.y) == [25.0, 50.0, 80.0, 90.0]
-  expect crossings(hook, 50.0)[0].slope == 0.5
-  expect crossings(hook, 101.0).is_empty()
+  expect crossings(edges(hook), 50).map(crossing => crossing.y) == [25, 50, 80, 90]
+  expect crossings(edges(hook), 50)[0].edge == Edge { left: at(0, 0), right: at(100, 50) }
+  expect crossings(edges(hook), 101).is_empty()
 }
 
 test "an outline overlaps a box that it crosses, holds or lies in" {

@@ -2,12 +2,16 @@
 // wherever its middle meets the top of something that's level enough. The scenery is flat, like a
 // stage set: pieces pass in front of trunks, posts and undersides.
 import ./card { Card }
-import ./geometry { Coordinate, Outline, crossings, pixel }
+import ./geometry {
+  Coordinate, Edge, Outline, crossings, edges, is_solid_under, passes_through, pixel,
+}
 
 pub const column_width = 7 * pixel
 
-// Nothing settles on an edge that's steeper than this.
-const steepest_slope = 0.8
+// Nothing settles on an edge that rises or falls by more than 4 in 5.
+fn is_level_enough(edge: Edge) -> Bool {
+  5 * (edge.right.y - edge.left.y).abs() <= 4 * (edge.right.x - edge.left.x)
+}
 
 // The most that one unbroken surface can rise or fall from one column to the next.
 pub const largest_step = 6 * pixel
@@ -15,25 +19,53 @@ pub const largest_step = 6 * pixel
 pub type Surface = branch | ledge | ground
 pub data Perch { x: Coordinate, floor: Coordinate, surface: Surface }
 
+// Whether (x, y) is on an edge of the shape that's level enough, with the shape just below it. So
+// it isn't on a side or an underside.
+pub spec fn is_top(sides: [Edge], x: Int, y: Int) -> Bool {
+  is_solid_under(sides, x, y)
+    and any edge in sides { passes_through(edge, x, y) and is_level_enough(edge) }
+}
+
+pub spec fn is_on(outlines: [Outline], x: Int, y: Int) -> Bool {
+  any outline in outlines { is_top(edges(outline), x, y) }
+}
+
+pub spec fn is_on_scenery(card: Card, surface: Surface, x: Int, y: Int) -> Bool {
+  match surface {
+    :ground => y == card.ground
+    :ledge => is_on(card.ledges, x, y)
+    :branch => is_on(card.branches, x, y)
+  }
+}
+
 // Returns each column's perches from the top down. The last is always the ground.
 pub fn perches(card: Card) -> List<List<Perch>> {
+  claim every column, found in result {
+    every perch in found {
+      perch.x == column * column_width + column_width / 2
+        and is_on_scenery(card, perch.surface, perch.x, perch.floor)
+    }
+  }
+
   List.filled_by(max(card.width / column_width, 1), column => {
     perches_at(card, column * column_width + column_width / 2)
   })
 }
 
-// The part of a vertical line that's inside an outline. `slope` is that of its upper edge.
-data Solid { top: F64, bottom: F64, slope: F64, surface: Surface }
+// The part of a vertical line that's inside an outline.
+data Solid { top: Int, bottom: Int, is_level: Bool, surface: Surface }
 
 fn perches_at(card: Card, x: Coordinate) -> List<Perch> {
+  claim every perch in result {
+    perch.x == x and is_on_scenery(card, perch.surface, x, perch.floor)
+  }
+
   var solids = solids_at(card.ledges, :ledge, x) + solids_at(card.branches, :branch, x)
-  solids.sort_by(solid => solid.top)
-  var found = List<Perch>(), covered_to = -F64.infinity()
+  solids.sort_by_int(solid => solid.top)
+  var found = List<Perch>(), covered_to = 0
   for solid in solids {
-    floor = solid.top.round().to_int() else panic("a crossing is between two corners")
-    is_open = solid.top > covered_to and 0 < floor < card.ground
-    if is_open and solid.slope.abs() <= steepest_slope {
-      found.push(Perch { x, floor, surface: solid.surface })
+    if solid.is_level and covered_to < solid.top < card.ground {
+      found.push(Perch { x, floor: solid.top, surface: solid.surface })
     }
 
     covered_to = max(covered_to, solid.bottom)
@@ -44,15 +76,19 @@ fn perches_at(card: Card, x: Coordinate) -> List<Perch> {
 }
 
 fn solids_at(outlines: [Outline], surface: Surface, x: Coordinate) -> List<Solid> {
+  claim every solid in result {
+    solid.surface == surface and if solid.is_level { is_on(outlines, x, solid.top) }
+  }
+
   var solids = List<Solid>()
   for outline in outlines {
-    edges = crossings(outline, F64(x))
-    for i in 0..edges.size by 2 {
-      (top, bottom) = (edges[i].y, edges[i + 1].y)
+    found = crossings(edges(outline), x)
+    for i in 0..found.size by 2 {
+      (top, bottom) = (found[i].y, found[i + 1].y)
 
       // An outline that doubles back on itself has no thickness there, and isn't drawn.
-      if bottom - top > 0.01 {
-        solids.push(Solid { top, bottom, slope: edges[i].slope, surface })
+      if top < bottom {
+        solids.push(Solid { top, bottom, is_level: is_level_enough(found[i].edge), surface })
       }
     }
   }

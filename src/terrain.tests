@@ -31,3 +31,17 @@ test "nor is one that's steep, out of the picture, under the ground or without t
 
   expect floors("\"ledges\": [{outline}]") == [(180, :ground)]
 }
+
+test "nor is the seam between two shapes that share a sloping edge" {
+  y = each(60..90)
+  upper = "[[-10, {y}], [290, 170], [290, 40], [-10, 40]]"
+  lower = "[[290, 170], [-10, {y}], [-10, 175], [290, 175]]"
+  expect floors("\"ledges\": [{upper}, {lower}]") == [(40, :ledge), (180, :ground)]
+}
+
+test "a top may slope by 4 in 5, either way, and no more" {
+  expect floors(`"ledges": [[[0, 50], [50, 90], [0, 90]]]`)[0] == (58, :ledge)
+  expect floors(`"ledges": [[[0, 90], [50, 50], [50, 90]]]`)[0] == (81, :ledge)
+  expect floors(`"ledges": [[[0, 50], [50, 90.1], [0, 99]]]`) == [(180, :ground)]
+  expect floors(`"ledges": [[[0, 90.1], [50, 50], [50, 99]]]`) == [(180, :ground)]
+}
