@@ -177,14 +177,29 @@ fn Piles.slope(self, spot: Spot, side: Side) -> Slope? {
 
   column = spot.column + side.step
   neighbors = try @columns.get(column)
-  level = neighbors.find_where(other => other.perch.floor >= stack.top() - largest_step)
-    else panic("every column ends with the ground")
+  level = downhill_from(stack, neighbors)
   next_top = neighbors[level].top()
   if next_top > stack.perch.floor + largest_step {
     Slope { drop: depth, onto: none }
   } else {
     Slope { drop: next_top - stack.top(), onto: Spot { column, level } }
   }
+}
+
+// Chooses the stack in the next column that this one has to lean on: the lowest of those that carry
+// on its surface, or else the first below. A higher ledge holds nothing back, since the scenery is
+// flat and a pile grows up in front of it.
+fn downhill_from(stack: Stack, neighbors: [Stack]) -> Size {
+  var lowest: Size? = none
+  for level, other in neighbors {
+    if (other.perch.floor - stack.perch.floor).abs() > largest_step { continue }
+    if lowest is some(best) and neighbors[best].top() >= other.top() { continue }
+    lowest = level
+  }
+
+  lowest
+    else neighbors.find_where(other => other.perch.floor > stack.perch.floor)
+    else panic("every column ends with the ground")
 }
 
 fn Piles.slide(edit self, from: Spot, onto: Spot, side: Side) {

@@ -1,23 +1,25 @@
 import ./geometry { Box }
 import ./piece { Kind, Look, Stage }
 
-// A ledge at y = 100 from x = 70 to 140, a branch at y = 100 from 210 to 350, and the ground
-// at 180.
-fn scene() -> Card {
+// The ground is at y = 180, and the greeting stands on its right end.
+fn scene_with(scenery: Str) -> Card {
   card.parse("""
     \{"width": 420, "height": 200, "ground": 20, "mix": \{\},
-     "greeting": \{"text": "", "x": 380, "y": 150, "width": 40, "height": 30\},
-     "ledges": [[[70, 100], [140, 100], [140, 110], [70, 110]]],
-     "branches": [[[210, 100], [350, 100], [350, 104], [210, 104]]]\}
+     "greeting": \{"text": "", "x": 380, "y": 150, "width": 40, "height": 30\}, {scenery}\}
     """)
 }
 
-type Bench {
-  piles: Piles = Piles(scene()),
-  card: Card = scene(),
-  frame: Frame = 0,
-  shed: List<Shed> = [],
+// A ledge at y = 100 from x = 70 to 140, and a branch at y = 100 from 210 to 350.
+fn scene() -> Card {
+  scene_with("""
+    "ledges": [[[70, 100], [140, 100], [140, 110], [70, 110]]],
+    "branches": [[[210, 100], [350, 100], [350, 104], [210, 104]]]
+    """)
 }
+
+type Bench { piles: Piles, card: Card, frame: Frame = 0, shed: List<Shed> = [] }
+
+fn Bench.new(card: Card = scene()) -> Bench { Bench { piles: Piles(card), card } }
 
 // Drops a piece straight down from `x`, long after the last one.
 fn Bench.drop(edit self, kind: Kind, x: Int, may_shed: Bool = true) {
@@ -50,7 +52,7 @@ test "no piece is thicker than a slope at rest" {
 }
 
 test "two flakes stand, and a third slides off" {
-  var bench = Bench {}
+  var bench = Bench()
   for _ in 0..2 { bench.drop(:flake, 25) }
   expect bench.depths(180)[2..5] == [0, 52, 0]
   bench.drop(:flake, 25)
@@ -58,7 +60,7 @@ test "two flakes stand, and a third slides off" {
 }
 
 test "a ledge sheds over both of its ends, and a branch over its front too" {
-  var bench = Bench {}
+  var bench = Bench()
   for i in 0..200 { bench.drop(:flake, 70 + i * 37 % 70) }
   expect Side.all.map(side => bench.shed.any(shed => shed.side == side)) == [true, true, false]
   for _ in 0..200 { bench.drop(:flake, 280) }
@@ -68,7 +70,7 @@ test "a ledge sheds over both of its ends, and a branch over its front too" {
 test "whatever lands, no pile is left too steep and no piece is lost" (
   drops: List<(Kind, u16, u8)>,
 ) {
-  var bench = Bench {}, landed = 0
+  var bench = Bench(), landed = 0
   for (kind, x, times) in drops.first_items(8) {
     for _ in 0..Int(times) % 64 {
       bench.drop(kind, Int(x) % 420) catch _ { continue }
@@ -78,13 +80,7 @@ test "whatever lands, no pile is left too steep and no piece is lost" (
     (ground, raised) = (bench.depths(180), bench.depths(100))
     (ledge, branch) = (raised[..10], raised[10..])
 
-    // The end of the ledge or the branch holds back a pile on the ground that has grown up to it.
-    for high in 0..ground.size {
-      for low in [max(high - 1, 0), min(high + 1, ground.size - 1)] {
-        is_held_back = ground[high] >= 740 and low is 10..=19 | 30..=49
-        expect is_held_back or ground[high] - ground[low] <= 66
-      }
-    }
+    for i in 1..ground.size { expect (ground[i] - ground[i - 1]).abs() <= 66 }
 
     // Past each end, there's either an edge or the part of the ground's pile that's above it.
     beyond = ground.map(depth => max(depth - 800, 0))
@@ -97,8 +93,41 @@ test "whatever lands, no pile is left too steep and no piece is lost" (
   }
 }
 
+test "a pile grows up in front of a low ledge, which doesn't hold it back" {
+  var bench = Bench(scene_with(`"ledges": [[[70, 168], [140, 168], [140, 170], [70, 170]]]`))
+  for _ in 0..60 { bench.drop(:flake, 66) }
+  ground = bench.depths(180)
+  expect ground[9] > 120
+  for i in 1..ground.size { expect (ground[i] - ground[i - 1]).abs() <= 66 }
+}
+
+test "a branch overhead doesn't hold back the pile at a ledge's end" {
+  var bench = Bench(scene_with("""
+    "ledges": [[[0, 100], [70, 100], [70, 110], [0, 110]]],
+    "branches": [[[70, 89], [140, 89], [140, 91], [70, 91]]]
+    """))
+  for _ in 0..20 { bench.drop(:flake, 66) }
+  expect bench.depths(100)[9] <= 66 and bench.shed.size > 0
+}
+
+test "a pile on a sloping ledge is no steeper than one on the level" {
+  fall = each(-56, -40, -21, -7, 7, 21, 40, 56)
+  kind = each(Kind.all)
+  var bench =
+    Bench(scene_with("\"ledges\": [[[70, 70], [140, {70 + fall}], [140, 130], [70, 130]]]"))
+  for i in 0..60 {
+    bench.drop(kind, 70 + i * 37 % 70)
+    row = bench.piles.columns[10..20].map(column => column[0])
+    for k in 1..row.size { expect (row[k].top() - row[k - 1].top()).abs() <= 66 }
+    for end in [row[0], row[9]] { expect end.perch.floor - end.top() <= 66 }
+  }
+
+  expect bench.shed.any(shed => shed.side == if fall > 0 { Side.right } else { :left })
+  expect bench.piles.pieces().size > 0 and bench.piles.pieces().size + bench.shed.size == 60
+}
+
 test "a landing is undone if a piece that it sheds has no clear way down" {
-  var bench = Bench {}
+  var bench = Bench()
   for _ in 0..200 {
     earlier = copy bench.piles.columns
     bench.drop(:flake, 105, may_shed: false) catch refusal {
@@ -111,7 +140,7 @@ test "a landing is undone if a piece that it sheds has no clear way down" {
 }
 
 test "a pile beside the greeting doesn't slide into it" {
-  var bench = Bench {}, refused = 0
+  var bench = Bench(), refused = 0
   for _ in 0..50 {
     bench.drop(:flake, 367) catch :covers_greeting { refused += 1 }
   }

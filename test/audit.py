@@ -7,7 +7,7 @@ import random
 import re
 import subprocess
 import xml.etree.ElementTree as ET
-from collections import defaultdict, namedtuple
+from collections import Counter, defaultdict, namedtuple
 from fractions import Fraction
 from pathlib import Path
 
@@ -17,6 +17,10 @@ SVG = "{http://www.w3.org/2000/svg}"
 # adds twice its half thickness to a pile.
 COLUMN = 70
 HALF_THICKNESS = {"samara": 12, "beech": 18, "maple": 18, "oak": 18, "puff": 13, "crystal": 13}
+
+# From NOTES.md: the steepest drop between columns, the deepest pile on a branch, and the largest step
+# between two floors of one surface.
+STEEPEST, DEEPEST_ON_BRANCH, LARGEST_STEP = 66, 116, 60
 
 # A piece keeps still from `start` until `end`. It lies on the y of its `underside`.
 Rest = namedtuple("Rest", "start end column underside upper_side")
@@ -154,6 +158,7 @@ def audit(card, svg):
 
     floors = [floors_at(card, middle(column)) for column in range(card["width"] * 10 // COLUMN)]
     check_support(floors, rests)
+    check_steepness(floors, rests)
     check_counts(card, pieces, rests, exits)
     return sum(rest.end != math.inf for rest in rests)
 
@@ -202,20 +207,24 @@ def is_inside(outline, x, y):
 
 def floors_at(card, x):
     """Maps each y that a piece may lie on to what's there: the ground, or an edge that isn't steep,
-    with its own shape just below it and open air just above."""
+    with its own shape just below it and open air just above. Heights are rounded to whole units, so
+    a sliver or a gap that's thinner than one may not count."""
     ground = 10 * (card["height"] - card["ground"])
     shapes = [(field, outline) for field in ("ledges", "branches") for outline in outlines(card, field)]
     x += Fraction(1, 10**12)  # That misses every corner.
-    just = Fraction(1, 10**6)
+    half = Fraction(1, 2) - Fraction(1, 10**6)
     found = {ground: "ground"}
     for field, outline in shapes:
         for (ax, ay), (bx, by) in edges(outline):
             if min(ax, bx) < x < max(ax, bx) and 5 * abs(by - ay) <= 4 * abs(bx - ax):
                 y = ay + (x - ax) * (by - ay) / (bx - ax)
-                floor = math.floor(y + just + Fraction(1, 2))
-                if (0 < floor < ground and is_inside(outline, x, y + just)
-                        and not any(is_inside(other, x, y - just) for _, other in shapes)):
-                    found.setdefault(floor, field)
+                floor = math.floor(y + 1 - half)
+                over, under = ([other for _, other in shapes if is_inside(other, x, level)]
+                               for level in (floor - 1 + half, floor + half))
+
+                # If two shapes start at the same height, the first one counts.
+                if 0 < floor < ground and not over and under[:1] == [outline]:
+                    found[floor] = field
     return found
 
 
@@ -228,6 +237,42 @@ def check_support(floors, rests):
         assert (rest.underside in floors[rest.column]
                 or any(under.start <= rest.start and rest.end <= under.end
                        for under in by_upper_side[rest.column, rest.underside])), f"floats: {rest}"
+
+
+def finished_stacks(floors, rests):
+    """For each column, maps each floor to the highest and the lowest y that its stack's top can be.
+    They differ only if one stack has grown up past another, and the SVG can't say whose a piece is."""
+    staying = defaultdict(list)
+    for rest in rests:
+        if rest.end == math.inf:
+            staying[rest.column, rest.underside].append(rest.upper_side)
+    seats = Counter((column, y) for (column, _), ys in staying.items() for y in ys)
+    seats.update((column, floor) for column, found in enumerate(floors) for floor in found)
+    assert all(len(ys) <= seats[place] for place, ys in staying.items()), "two pieces share a seat"
+
+    def tops(column, floor):
+        found, level = [], {floor}
+        while level:
+            found += [y for y in level if len(staying[column, y]) < seats[column, y]]
+            level = {above for y in level for above in staying[column, y]}
+        return min(found), max(found)
+
+    return [{floor: tops(column, floor) for floor in found} for column, found in enumerate(floors)]
+
+
+def check_steepness(floors, rests):
+    stacks = finished_stacks(floors, rests)
+    for column, found in enumerate(stacks):
+        for floor, (_, top) in found.items():
+            complaint = f"too steep in column {column}, from {floor} up to {top}"
+            if floors[column][floor] == "branches":
+                assert floor - top <= DEEPEST_ON_BRANCH, complaint
+            for beside in stacks[max(column - 1, 0):column] + stacks[column + 1:column + 2]:
+                joined = [high for low, (high, _) in beside.items() if abs(low - floor) <= LARGEST_STEP]
+
+                # Where the surface ends, there's only its own floor, or a pile that has risen past it.
+                end = min([floor] + [high for low, (high, _) in beside.items() if low > floor])
+                assert max(joined or [end]) - top <= STEEPEST, complaint
 
 
 def check_counts(card, pieces, rests, exits):
@@ -317,6 +362,9 @@ def check_the_audit():
     expect_fault("floats", card, with_flakes((390, 1400)))  # on the post's side
     expect_fault("floats", card, with_flakes((720, 987)))  # past the ledge's end
     expect_fault("floats", card, with_flakes((105, 987), (105, 960)))  # a hair above another
+    expect_fault("share a seat", card, with_flakes((105, 987), (110, 987)))
+    expect_fault("too steep", card, with_flakes((1000, 1787), (1000, 1761), (1000, 1735)))
+    expect_fault("too steep", card, with_flakes((600, 987), (670, 987), (670, 961), (670, 935)))  # at the end
 
 
 check_the_audit()
