@@ -30,7 +30,8 @@
   holds a pile back: the pile grows up in front of it. A ledge's end that a pile from below has buried
   is measured from that pile.
 - Nothing slides off the side of the card. A pile is taken to go on beyond it.
-- A piece that's sliding counts as falling.
+- A piece that's sliding counts as falling. So does one that slows down, for up to half a second,
+  to land on a stack that's still changing.
 - A shed piece that the pile below can't take, because of the greeting or an avalanche that's under
   way, falls on in front of it, and may leave by the bottom of the picture.
 - The film runs until the last piece is down, and then for four seconds more. In the last of those

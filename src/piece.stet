@@ -53,6 +53,11 @@ pub type Piece { pub readonly look: Look, pub readonly stage: Stage, pub readonl
       and if @keys[i - 1].phase is :resting { @keys[i].pose == @keys[i - 1].pose }
   }
 
+  // A falling piece never stops in mid-air, so one that a viewer sees keeping still is resting.
+  claim every i in 1..@keys.size {
+    if @keys[i - 1].phase is :falling { @keys[i].pose.at != @keys[i - 1].pose.at }
+  }
+
 pub proof fn never_covers_the_greeting(piece: Piece, i: Int, part: Int, whole: Int) {
   require 1 <= i < piece.keys.size, 0 <= part <= whole
 
@@ -102,7 +107,7 @@ pub fn Piece.can_reach(self, to: Point) -> Bool {
 // Adds a step through the air, and returns true, unless that would cover the greeting. A step that
 // ends out of sight is the piece's last.
 pub fn Piece.fly_to(edit self, frame: Frame, pose: Pose) -> Bool {
-  require @latest().phase is :falling, frame > @latest().frame
+  require @latest().phase is :falling, frame > @latest().frame, pose.at != @latest().pose.at
   claim result == (old self).can_reach(pose.at)
   claim if not result { self == old self }
 
@@ -115,7 +120,7 @@ pub fn Piece.fly_to(edit self, frame: Frame, pose: Pose) -> Bool {
 // Adds a step that ends at rest, and returns true, unless that would cover the greeting.
 // package.stet lets only a Stack call this and `set_off`, so a piece can't rest anywhere else.
 pub fn Piece.come_to_rest(edit self, frame: Frame, pose: Pose) -> Bool {
-  require @latest().phase is :falling, frame > @latest().frame
+  require @latest().phase is :falling, frame > @latest().frame, pose.at != @latest().pose.at
   claim result == (old self).can_reach(pose.at)
   claim if result { @keys == old @keys + [Key { frame, pose, phase: :resting }] }
   claim @look == old @look

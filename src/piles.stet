@@ -108,6 +108,9 @@ fn Piles.touch_down(edit self, spot: Spot, piece: Piece, frame: Frame, pose: Pos
   climb = max(piece.latest().pose.at.y - seat.y, 0)
   if climb > longest_climb or stack.changed_at > frame + longest_wait { fail Refusal.no_room }
 
+  // A piece that's already at its seat would hang there until the stack was ready for it.
+  if seat == piece.latest().pose.at { fail Refusal.no_room }
+
   arrival = max(frame + climb / climb_per_frame, stack.changed_at)
   @put(spot, piece, arrival, lying(piece, pose, seat))
 }

@@ -21,13 +21,17 @@ type Bench { piles: Piles, card: Card, frame: Frame = 0, shed: List<Shed> = [] }
 
 fn Bench.new(card: Card = scene()) -> Bench { Bench { piles: Piles(card), card } }
 
-// Drops a piece straight down from `x`, long after the last one.
-fn Bench.drop(edit self, kind: Kind, x: Int, may_shed: Bool = true) {
+fn Bench.release(self, kind: Kind, x: Int, frame: Frame) -> Piece {
   picture = Box { left: 0, top: 0, right: @card.width, bottom: @card.height }
   look = Look { kind, radius: kind.smallest, shade: 0 }
-  @frame += 1000
   above = Pose { at: Point { x: x * pixel, y: -200 } }
-  piece = Piece(look, Stage { picture, greeting: @card.greeting }, @frame, above)
+  Piece(look, Stage { picture, greeting: @card.greeting }, frame, above)
+}
+
+// Drops a piece straight down from `x`, long after the last one.
+fn Bench.drop(edit self, kind: Kind, x: Int, may_shed: Bool = true) {
+  @frame += 1000
+  piece = @release(kind, x, @frame)
   to = Point { x: x * pixel, y: 2000 }
   spot = @piles.in_the_way(piece, to, :among_branches) else panic("there's always the ground")
   var launched = List<Shed>()
@@ -124,6 +128,22 @@ test "a pile on a sloping ledge is no steeper than one on the level" {
 
   expect bench.shed.any(shed => shed.side == if fall > 0 { Side.right } else { :left })
   expect bench.piles.pieces().size > 0 and bench.piles.pieces().size + bench.shed.size == 60
+}
+
+test "a piece doesn't wait in mid-air for the one that it will lie on" {
+  var bench = Bench()
+  bench.drop(:flake, 25)
+  var piece = bench.release(:flake, 25, bench.frame - 2)
+  seat = Point { x: 250, y: 1761 }
+  expect piece.fly_to(bench.frame - 1, Pose { at: seat })
+  onward = Pose { at: Point { ..seat, y: 1800 } }
+  expect bench.piles.land(
+    Spot { column: 3, level: 0 },
+    piece,
+    bench.frame,
+    onward,
+    _ => true,
+  ) fails :no_room
 }
 
 test "a landing is undone if a piece that it sheds has no clear way down" {

@@ -373,7 +373,9 @@ assert examples
 for example in examples:
     card = json.loads(example.read_text())
     assert audit(card, run(card)) > 0, f"nothing in {example.name} is shed"
-for seed in range(25):
+
+# The last four once had a piece that stopped in mid-air.
+for seed in [*range(25), 315, 509, 596, 897]:
     print("random card", seed)
     card = random_card(random.Random(seed))
     audit(card, run(card))
