@@ -38,16 +38,11 @@ pub data Spot { column: Size, level: Size }
 // Why a piece can't land.
 pub type Refusal = covers_greeting | no_room
 
-pub type Piles {
-  columns: List<List<Stack>>,
-  before: Map<Spot, Stack> = Map(),  // how the stacks were that the landing in hand has changed
-}
+pub type Piles { columns: List<List<Stack>> }
 
 pub fn Piles.new(card: Card) -> Piles {
   Piles { columns: terrain.perches(card).map(column => column.map(perch => Stack(perch))) }
 }
-
-fn Piles.at(self, spot: Spot) -> read Stack { @columns[spot.column][spot.level] }
 
 pub fn Piles.pieces(self) -> List<Piece> {
   @columns.flat_map(column => column.flat_map(stack => stack.pieces.map(piece => piece.value)))
@@ -92,17 +87,77 @@ pub fn Piles.land(
   pose: Pose,
   launch: fn(Shed) -> Bool,
 ) {
-  @before.clear()
+  claim if fails { identical(self, old self) }
+
+  spec original = @columns
+  var landing = Landing { columns: replace(edit @columns, []), original: proof_only(original) }
   {
-    @touch_down(spot, piece, frame, pose)
-    @settle(spot, launch)
+    landing.touch_down(spot, piece, frame, pose)
+    landing.settle(spot, launch)
   } catch refusal {
-    for changed, stack in @before { @columns[changed.column][changed.level] = stack }
+    @columns = landing.undo()
     fail refusal
   }
+
+  @columns = take landing.columns
 }
 
-fn Piles.touch_down(edit self, spot: Spot, piece: Piece, frame: Frame, pose: Pose) {
+// The stacks while a landing is played out, when some may be too steep.
+type Landing {
+  columns: List<List<Stack>>,
+  before: Map<Spot, Stack> = Map(),  // how the stacks were that it has changed
+  original: ProofOnly<List<List<Stack>>>,
+}
+  // It can always be undone: each stack is either as it was, or has been remembered.
+  claim has_same_spots(@columns, @original)
+  claim every spot, stack in @before {
+    has_spot(@original, spot) and stack == @original[spot.column][spot.level]
+  }
+  claim every spot: Spot {
+    if has_spot(@original, spot) and not @before.has(spot) {
+      @columns[spot.column][spot.level] == @original[spot.column][spot.level]
+    }
+  }
+
+spec fn has_spot(columns: [List<Stack>], spot: Spot) -> Bool {
+  spot.column < columns.size and spot.level < columns[spot.column].size
+}
+
+spec fn has_same_spots(a: [List<Stack>], b: [List<Stack>]) -> Bool {
+  a.size == b.size and every column in 0..a.size { a[column].size == b[column].size }
+}
+
+fn Landing.at(self, spot: Spot) -> read Stack { @columns[spot.column][spot.level] }
+
+fn Landing.undo(take self) -> List<List<Stack>> {
+  claim result == (old self).original
+
+  spec original = @original
+  Landing { columns: changed, before, .. } = take self
+  var columns = changed
+  for spot, stack in before {
+    invariant has_same_spots(columns, original)
+    invariant every other: Spot {
+      if has_spot(original, other) and not _rest.has(other) {
+        columns[other.column][other.level] == original[other.column][other.level]
+      }
+    }
+
+    columns[spot.column][spot.level] = stack
+  }
+
+  prove every column in 0..columns.size { columns[column] == original[column] } by {
+    prove every level in 0..columns[column].size {
+      columns[column][level] == original[column][level]
+    } by {
+      prove has_spot(original, Spot { column, level })
+    }
+  }
+
+  columns
+}
+
+fn Landing.touch_down(edit self, spot: Spot, piece: Piece, frame: Frame, pose: Pose) {
   stack = @at(spot)
   seat = stack.seat(piece, pose.at.x)
   climb = max(piece.latest().pose.at.y - seat.y, 0)
@@ -116,7 +171,7 @@ fn Piles.touch_down(edit self, spot: Spot, piece: Piece, frame: Frame, pose: Pos
 }
 
 // Sheds from this stack, and from any others that become too steep, until none is.
-fn Piles.settle(edit self, start: Spot, launch: fn(Shed) -> Bool) {
+fn Landing.settle(edit self, start: Spot, launch: fn(Shed) -> Bool) {
   var unsure = Deque<Spot>()
   @doubt(start, edit unsure)
   while unsure.pop_front() is some(spot) {
@@ -135,7 +190,7 @@ fn Piles.settle(edit self, start: Spot, launch: fn(Shed) -> Bool) {
 }
 
 // Lists the stacks that a change to this one may have made too steep.
-fn Piles.doubt(self, spot: Spot, edit unsure: Deque<Spot>) {
+fn Landing.doubt(self, spot: Spot, edit unsure: Deque<Spot>) {
   unsure.push_back(spot)
   for column in [spot.column - 1, spot.column + 1] {
     stacks = @columns.get(column) else continue
@@ -144,7 +199,7 @@ fn Piles.doubt(self, spot: Spot, edit unsure: Deque<Spot>) {
 }
 
 // Returns a stack's steepest side, if that's too steep.
-fn Piles.failing_side(self, spot: Spot) -> Side? {
+fn Landing.failing_side(self, spot: Spot) -> Side? {
   // A tie goes to the side that the top piece lies toward, so that piles don't all lean one way.
   top = try @at(spot).pieces.last()
   leans_left = top.latest().pose.at.x < @at(spot).perch.x
@@ -165,7 +220,7 @@ fn Piles.failing_side(self, spot: Spot) -> Side? {
 data Slope { drop: Int, onto: Spot? }
 
 // Returns none if nothing can leave by that side. A pile is taken to go on past the card's edge.
-fn Piles.slope(self, spot: Spot, side: Side) -> Slope? {
+fn Landing.slope(self, spot: Spot, side: Side) -> Slope? {
   stack = @at(spot)
   if stack.pieces.is_empty() { return none }
 
@@ -205,7 +260,7 @@ fn downhill_from(stack: Stack, neighbors: [Stack]) -> Size {
     else panic("every column ends with the ground")
 }
 
-fn Piles.slide(edit self, from: Spot, onto: Spot, side: Side) {
+fn Landing.slide(edit self, from: Spot, onto: Spot, side: Side) {
   start = max(@at(from).changed_at + 1, @at(onto).changed_at + 1 - slide_frames)
   piece = @lift(from, start)
   pose = piece.latest().pose
@@ -213,22 +268,22 @@ fn Piles.slide(edit self, from: Spot, onto: Spot, side: Side) {
   @put(onto, piece, start + slide_frames, Pose { ..pose, at: seat })
 }
 
-fn Piles.spill(edit self, from: Spot, side: Side, launch: fn(Shed) -> Bool) {
+fn Landing.spill(edit self, from: Spot, side: Side, launch: fn(Shed) -> Bool) {
   piece = @lift(from, @at(from).changed_at + 1)
   lane = Lane.below(@at(from).perch.floor + largest_step)
   if not launch(Shed { piece, side, lane }) { fail Refusal.covers_greeting }
 }
 
-fn Piles.remember(edit self, spot: Spot) {
+fn Landing.remember(edit self, spot: Spot) {
   if not @before.has(spot) { @before[spot] = @columns[spot.column][spot.level] }
 }
 
-fn Piles.lift(edit self, spot: Spot, frame: Frame) -> Piece {
+fn Landing.lift(edit self, spot: Spot, frame: Frame) -> Piece {
   @remember(spot)
   @columns[spot.column][spot.level].lift(frame)
 }
 
-fn Piles.put(edit self, spot: Spot, take piece: Piece, frame: Frame, pose: Pose) {
+fn Landing.put(edit self, spot: Spot, take piece: Piece, frame: Frame, pose: Pose) {
   if not piece.stage.picture.holds(pose.at) { fail Refusal.no_room }
   @remember(spot)
   if not @columns[spot.column][spot.level].put(piece, frame, pose) { fail Refusal.covers_greeting }

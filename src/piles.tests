@@ -28,8 +28,9 @@ fn Bench.release(self, kind: Kind, x: Int, frame: Frame) -> Piece {
   Piece(look, Stage { picture, greeting: @card.greeting }, frame, above)
 }
 
-// Drops a piece straight down from `x`, long after the last one.
-fn Bench.drop(edit self, kind: Kind, x: Int, may_shed: Bool = true) {
+// Drops a piece straight down from `x`, long after the last one. Only the first `max_shed` pieces
+// that it sheds have a clear way down.
+fn Bench.drop(edit self, kind: Kind, x: Int, max_shed: Int = Int.max_value()) {
   @frame += 1000
   piece = @release(kind, x, @frame)
   to = Point { x: x * pixel, y: 2000 }
@@ -37,7 +38,7 @@ fn Bench.drop(edit self, kind: Kind, x: Int, may_shed: Bool = true) {
   var launched = List<Shed>()
   @piles.land(spot, piece, @frame + 1, Pose { at: to }, shed => {
     launched.push(shed)
-    may_shed
+    launched.size <= max_shed
   })
 
   @shed.append(launched)
@@ -150,13 +151,27 @@ test "a landing is undone if a piece that it sheds has no clear way down" {
   var bench = Bench()
   for _ in 0..200 {
     earlier = copy bench.piles.columns
-    bench.drop(:flake, 105, may_shed: false) catch refusal {
+    bench.drop(:flake, 105, max_shed: 0) catch refusal {
       expect refusal == :covers_greeting and bench.piles.columns == earlier
       return
     }
   }
 
   panic("the ledge never filled")
+}
+
+test "whatever is refused, and however late in an avalanche, the piles are left as they were" (
+  drops: List<(Kind, u16, u8)>,
+) {
+  var bench = Bench()
+  for (kind, x, times) in drops.first_items(8) {
+    for i in 0..Int(times) % 64 {
+      earlier = copy bench.piles.columns
+      bench.drop(kind, Int(x) % 420, max_shed: i % 4) catch _ {
+        expect bench.piles.columns == earlier
+      }
+    }
+  }
 }
 
 test "a pile beside the greeting doesn't slide into it" {
