@@ -39,6 +39,44 @@ pub data Spot { column: Size, level: Size }
 pub type Refusal = covers_greeting | no_room
 
 pub type Piles { columns: List<List<Stack>> }
+  // Between landings, no pile is too steep.
+  claim every spot: Spot { is_stable(@columns, spot) }
+
+// The numbers in these two are those of NOTES.md, and not the constants that the code goes by.
+spec fn is_stable(columns: [List<Stack>], spot: Spot) -> Bool {
+  if not has_spot(columns, spot) { return true }
+  stack = columns[spot.column][spot.level]
+  (stack.perch.surface is not :branch or stack.perch.floor - stack.top() <= 116)
+    and (spot.column == 0 or is_gentle_toward(stack, columns[spot.column - 1]))
+    and (spot.column == columns.size - 1 or is_gentle_toward(stack, columns[spot.column + 1]))
+}
+
+spec fn is_gentle_toward(stack: Stack, neighbors: [Stack]) -> Bool {
+  floor = stack.perch.floor
+  if any other in neighbors { (other.perch.floor - floor).abs() <= 60 } {
+    every other in neighbors {
+      if (other.perch.floor - floor).abs() <= 60 { other.top() - stack.top() <= 66 }
+    }
+  } else {
+    // Its surface ends here, unless a pile from below has buried the end.
+    floor - stack.top() <= 66 or any other in neighbors {
+      other.perch.floor > floor and other.top() - stack.top() <= 66
+    }
+  }
+}
+
+// Whether a change to the stack at `changed` could make the one at `spot` too steep.
+spec fn is_near(spot: Spot, changed: Spot) -> Bool {
+  spot == changed or (spot.column - changed.column).abs() == 1
+}
+
+spec fn only_unsettles(after: [List<Stack>], before: [List<Stack>], a: Spot, b: Spot) -> Bool {
+  every spot: Spot {
+    if is_stable(before, spot) {
+      is_stable(after, spot) or is_near(spot, a) or is_near(spot, b)
+    }
+  }
+}
 
 pub fn Piles.new(card: Card) -> Piles {
   Piles { columns: terrain.perches(card).map(column => column.map(perch => Stack(perch))) }
@@ -158,6 +196,8 @@ fn Landing.undo(take self) -> List<List<Stack>> {
 }
 
 fn Landing.touch_down(edit self, spot: Spot, piece: Piece, frame: Frame, pose: Pose) {
+  claim only_unsettles(@columns, old @columns, spot, spot)
+
   stack = @at(spot)
   seat = stack.seat(piece, pose.at.x)
   climb = max(piece.latest().pose.at.y - seat.y, 0)
@@ -172,11 +212,22 @@ fn Landing.touch_down(edit self, spot: Spot, piece: Piece, frame: Frame, pose: P
 
 // Sheds from this stack, and from any others that become too steep, until none is.
 fn Landing.settle(edit self, start: Spot, launch: fn(Shed) -> Bool) {
+  proved require every spot: Spot { is_stable(@columns, spot) or is_near(spot, start) }
+  claim if succeeds {
+    every spot: Spot { is_stable(@columns, spot) }
+  }
+
   var unsure = Deque<Spot>()
   @doubt(start, edit unsure)
   while unsure.pop_front() is some(spot) {
+    invariant every other: Spot { is_stable(@columns, other) or unsure.items().has(other) }
+
     side = @failing_side(spot) else continue
     while @slope(spot, side) is some(slope) and slope.drop > at_rest {
+      invariant every other: Spot {
+        is_stable(@columns, other) or unsure.items().has(other) or is_near(other, spot)
+      }
+
       if slope.onto is some(next) {
         @slide(spot, next, side)
         @doubt(next, edit unsure)
@@ -191,15 +242,40 @@ fn Landing.settle(edit self, start: Spot, launch: fn(Shed) -> Bool) {
 
 // Lists the stacks that a change to this one may have made too steep.
 fn Landing.doubt(self, spot: Spot, edit unsure: Deque<Spot>) {
+  claim every other: Spot {
+    if (old unsure).items().has(other) or (has_spot(@columns, other) and is_near(other, spot)) {
+      unsure.items().has(other)
+    }
+  }
+
   unsure.push_back(spot)
-  for column in [spot.column - 1, spot.column + 1] {
-    stacks = @columns.get(column) else continue
-    for level in 0..stacks.size { unsure.push_back(Spot { column, level }) }
+  @doubt_column(spot.column - 1, edit unsure)
+  @doubt_column(spot.column + 1, edit unsure)
+}
+
+fn Landing.doubt_column(self, column: Int, edit unsure: Deque<Spot>) {
+  claim every other: Spot {
+    if (old unsure).items().has(other) or (has_spot(@columns, other) and other.column == column) {
+      unsure.items().has(other)
+    }
+  }
+
+  stacks = @columns.get(column) else return
+  for level in 0..stacks.size {
+    invariant every other: Spot {
+      if (old unsure).items().has(other) or (other.column == column and other.level < level) {
+        unsure.items().has(other)
+      }
+    }
+
+    unsure.push_back(Spot { column, level })
   }
 }
 
 // Returns a stack's steepest side, if that's too steep.
 fn Landing.failing_side(self, spot: Spot) -> Side? {
+  claim if result is none { is_stable(@columns, spot) }
+
   // A tie goes to the side that the top piece lies toward, so that piles don't all lean one way.
   top = try @at(spot).pieces.last()
   leans_left = top.latest().pose.at.x < @at(spot).perch.x
@@ -221,6 +297,11 @@ data Slope { drop: Int, onto: Spot? }
 
 // Returns none if nothing can leave by that side. A pile is taken to go on past the card's edge.
 fn Landing.slope(self, spot: Spot, side: Side) -> Slope? {
+  claim if side is not :front and 0 <= spot.column + side.step < @columns.size {
+    (result is some(slope) and slope.drop > too_steep)
+      or is_gentle_toward(@at(spot), @columns[spot.column + side.step])
+  }
+
   stack = @at(spot)
   if stack.pieces.is_empty() { return none }
 
@@ -248,9 +329,23 @@ fn Landing.slope(self, spot: Spot, side: Side) -> Slope? {
 // on its surface, or else the first below. A higher ledge holds nothing back, since the scenery is
 // flat and a pile grows up in front of it.
 fn downhill_from(stack: Stack, neighbors: [Stack]) -> Size {
+  claim result < neighbors.size
+  claim if any other in neighbors { carries_on(stack, other) } {
+    carries_on(stack, neighbors[result]) and every other in neighbors {
+      if carries_on(stack, other) { other.top() <= neighbors[result].top() }
+    }
+  } else {
+    neighbors[result].perch.floor > stack.perch.floor
+  }
+
   var lowest: Size? = none
   for level, other in neighbors {
-    if (other.perch.floor - stack.perch.floor).abs() > largest_step { continue }
+    invariant if lowest is some(best) { best < level and carries_on(stack, neighbors[best]) }
+    invariant every seen in neighbors[..level] {
+      if carries_on(stack, seen) { lowest is some(best) and seen.top() <= neighbors[best].top() }
+    }
+
+    if not carries_on(stack, other) { continue }
     if lowest is some(best) and neighbors[best].top() >= other.top() { continue }
     lowest = level
   }
@@ -260,7 +355,13 @@ fn downhill_from(stack: Stack, neighbors: [Stack]) -> Size {
     else panic("every column ends with the ground")
 }
 
+fn carries_on(stack: Stack, neighbor: Stack) -> Bool {
+  (neighbor.perch.floor - stack.perch.floor).abs() <= largest_step
+}
+
 fn Landing.slide(edit self, from: Spot, onto: Spot, side: Side) {
+  claim only_unsettles(@columns, old @columns, from, onto)
+
   start = max(@at(from).changed_at + 1, @at(onto).changed_at + 1 - slide_frames)
   piece = @lift(from, start)
   pose = piece.latest().pose
@@ -269,6 +370,8 @@ fn Landing.slide(edit self, from: Spot, onto: Spot, side: Side) {
 }
 
 fn Landing.spill(edit self, from: Spot, side: Side, launch: fn(Shed) -> Bool) {
+  claim only_unsettles(@columns, old @columns, from, from)
+
   piece = @lift(from, @at(from).changed_at + 1)
   lane = Lane.below(@at(from).perch.floor + largest_step)
   if not launch(Shed { piece, side, lane }) { fail Refusal.covers_greeting }
@@ -279,11 +382,15 @@ fn Landing.remember(edit self, spot: Spot) {
 }
 
 fn Landing.lift(edit self, spot: Spot, frame: Frame) -> Piece {
+  claim only_unsettles(@columns, old @columns, spot, spot)
+
   @remember(spot)
   @columns[spot.column][spot.level].lift(frame)
 }
 
 fn Landing.put(edit self, spot: Spot, take piece: Piece, frame: Frame, pose: Pose) {
+  claim only_unsettles(@columns, old @columns, spot, spot)
+
   if not piece.stage.picture.holds(pose.at) { fail Refusal.no_room }
   @remember(spot)
   if not @columns[spot.column][spot.level].put(piece, frame, pose) { fail Refusal.covers_greeting }

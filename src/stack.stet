@@ -15,6 +15,7 @@ pub type Stack {
   claim every piece in @pieces {
     piece.latest().phase is :resting
       and piece.latest().frame <= @changed_at
+      and upper_side(piece) < @perch.floor
       and (piece.latest().pose.at.x - @perch.x).abs() <= leeway
   }
 
