@@ -7,3 +7,4 @@ limits src/main.stet
   only src/animation may use markup.any_html
   only src/stack may use src/piece.Piece.come_to_rest
   only src/stack may use src/piece.Piece.set_off
+  only src/piles may use src/stack.Stack.new

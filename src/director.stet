@@ -7,6 +7,7 @@ import ./flight { Flight, to_pixels }
 import ./geometry { Box, Point }
 import ./piece { Frame, Kind, Look, Piece, Pose, Stage, frames_per_second }
 import ./piles { Lane, Piles, Shed, Spot }
+import ./stack { is_supported }
 import ./wind { Vector, Wind }
 
 // A piece that has found no clear release after this many tries is held back.
@@ -38,8 +39,14 @@ type Director {
   rejected: Int = 0,
   held_back: Int = 0,
 }
+  claim every piece in @gone { piece.latest().phase is :gone }
 
 pub fn direct(card: Card) -> Outcome {
+  // Whatever is left in the picture lies on the card's scenery, or on another of the film's pieces.
+  claim every piece in result.film.pieces {
+    piece.latest().phase is :gone or is_supported(piece, card, result.film.pieces)
+  }
+
   // The wind is drawn first, so that changing the mix doesn't change the gusts.
   var rng = random.new(card.seed)
   wind = Wind(card.weather, edit rng)
@@ -49,6 +56,8 @@ pub fn direct(card: Card) -> Outcome {
   var director = Director { stage, ground: card.ground, wind, rng, piles: Piles(card) }
   var now: Frame = 0
   while not cues.is_empty() or not director.airborne.is_empty() {
+    invariant identical(director.piles.card, card)
+
     while cues.last() is some(cue) and cue.frame <= now {
       director.airborne.push(director.release(cue))
       _ = cues.pop()
@@ -124,6 +133,8 @@ fn Director.entry_point(edit self, radius: Int, time: F64) -> Point {
 }
 
 fn Director.advance_to(edit self, now: Frame) {
+  claim identical(@piles.card, old @piles.card)
+
   var moving = replace(edit @airborne, [])
   while moving.pop() is some(next) {
     if next.flight.frame >= now { @airborne.push(next) } else { @step(next, edit moving) }
@@ -132,6 +143,8 @@ fn Director.advance_to(edit self, now: Frame) {
 
 // Moves a piece on by one frame, and adds whatever is then in the air to `moving`.
 fn Director.step(edit self, take body: Airborne, edit moving: List<Airborne>) {
+  claim identical(@piles.card, old @piles.card)
+
   body.flight.step(@wind)
   (frame, pose) = (body.flight.frame, body.flight.pose)
   met = @piles.in_the_way(body.piece, pose.at, body.lane)

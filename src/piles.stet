@@ -2,8 +2,8 @@
 import ./card { Card }
 import ./geometry { Point, pixel }
 import ./piece { Frame, Piece, Pose }
-import ./stack { Stack }
-import ./terrain { column_width, largest_step }
+import ./stack { Stack, is_supported, supports_its_pieces }
+import ./terrain { column_width, is_on_scenery, largest_step }
 
 // How far a piece that meets the side of a pile can tumble up onto it, in all and in one frame.
 const longest_climb = 18 * pixel
@@ -38,7 +38,11 @@ pub data Spot { column: Size, level: Size }
 // Why a piece can't land.
 pub type Refusal = covers_greeting | no_room
 
-pub type Piles { columns: List<List<Stack>> }
+pub type Piles { columns: List<List<Stack>>, pub readonly card: ProofOnly<Card> }
+  claim every column in @columns {
+    every stack in column { is_on_scenery(@card, stack.perch) }
+  }
+
   // Between landings, no pile is too steep.
   claim every spot: Spot { is_stable(@columns, spot) }
 
@@ -79,11 +83,26 @@ spec fn only_unsettles(after: [List<Stack>], before: [List<Stack>], a: Spot, b: 
 }
 
 pub fn Piles.new(card: Card) -> Piles {
-  Piles { columns: terrain.perches(card).map(column => column.map(perch => Stack(perch))) }
+  claim identical(result.card, card)
+
+  columns = terrain.perches(card).map(column => column.map(perch => Stack(perch)))
+  Piles { columns, card: proof_only(card) }
 }
 
 pub fn Piles.pieces(self) -> List<Piece> {
-  @columns.flat_map(column => column.flat_map(stack => stack.pieces.map(piece => piece.value)))
+  claim every piece in result {
+    piece.latest().phase is :resting and is_supported(piece, @card, result)
+  }
+
+  var all = List<Piece>()
+  for column in @columns {
+    for stack in column {
+      all.append(stack.pieces.map(piece => piece.value))
+      proof supports_its_pieces(stack, @card, all)
+    }
+  }
+
+  all
 }
 
 // Which stacks a piece can come down on. It passes in front of the others.
@@ -126,6 +145,7 @@ pub fn Piles.land(
   launch: fn(Shed) -> Bool,
 ) {
   claim if fails { identical(self, old self) }
+  claim identical(@card, old @card)
 
   spec original = @columns
   var landing = Landing { columns: replace(edit @columns, []), original: proof_only(original) }
@@ -137,6 +157,13 @@ pub fn Piles.land(
     fail refusal
   }
 
+  prove every column, stacks in landing.columns {
+    every level, stack in stacks { is_on_scenery(@card, stack.perch) }
+  } by {
+    prove has_spot(original, Spot { column, level })
+    prove stack.perch == original[column][level].perch
+  }
+
   @columns = take landing.columns
 }
 
@@ -146,6 +173,12 @@ type Landing {
   before: Map<Spot, Stack> = Map(),  // how the stacks were that it has changed
   original: ProofOnly<List<List<Stack>>>,
 }
+  claim every spot: Spot {
+    if has_spot(@original, spot) and has_spot(@columns, spot) {
+      @columns[spot.column][spot.level].perch == @original[spot.column][spot.level].perch
+    }
+  }
+
   // It can always be undone: each stack is either as it was, or has been remembered.
   claim has_same_spots(@columns, @original)
   claim every spot, stack in @before {

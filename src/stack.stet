@@ -1,7 +1,8 @@
 // The pieces that rest on one perch, one on top of another. A pile is a row of stacks.
+import ./card { Card }
 import ./geometry { Coordinate, Point }
 import ./piece { Frame, Piece, Pose }
-import ./terrain { Perch }
+import ./terrain { Perch, is_on_scenery }
 
 // How far from its perch's x a piece may lie. Every piece is large enough to cover that x from
 // there, both at its underside and at its upper side, so it touches what it rests on.
@@ -28,6 +29,34 @@ pub type Stack {
 
 fn underside(piece: Piece) -> Int { piece.latest().pose.at.y + piece.look.kind.half_thickness }
 fn upper_side(piece: Piece) -> Int { piece.latest().pose.at.y - piece.look.kind.half_thickness }
+
+// Whether a piece lies on the card's ground, on the top of a ledge or a branch, or on one of
+// `others`.
+pub spec fn is_supported(piece: Piece, card: Card, others: [Piece]) -> Bool {
+  (any perch: Perch { is_on_scenery(card, perch) and lies_at(piece, perch) })
+    or any other in others { lies_on(piece, other) }
+}
+
+pub spec fn lies_at(piece: Piece, perch: Perch) -> Bool {
+  underside(piece) == perch.floor and (piece.latest().pose.at.x - perch.x).abs() <= 30
+}
+
+pub spec fn lies_on(piece: Piece, other: Piece) -> Bool {
+  other.latest().phase is :resting
+    and other.latest().frame <= piece.latest().frame
+    and underside(piece) == upper_side(other)
+    and (piece.latest().pose.at.x - other.latest().pose.at.x).abs() <= 60
+}
+
+pub proof fn supports_its_pieces(stack: Stack, card: Card, all: [Piece]) {
+  require is_on_scenery(card, stack.perch), every piece in stack.pieces { all.has(piece.value) }
+  claim every piece in stack.pieces { is_supported(piece.value, card, all) }
+
+  prove every i in 0..stack.pieces.size { is_supported(stack.pieces[i].value, card, all) } by {
+    prove if i == 0 { lies_at(stack.pieces[i].value, stack.perch) }
+    prove if i > 0 { lies_on(stack.pieces[i].value, stack.pieces[i - 1].value) }
+  }
+}
 
 pub fn Stack.new(perch: Perch) -> Stack { Stack { perch } }
 

@@ -30,11 +30,11 @@ pub spec fn is_on(outlines: [Outline], x: Int, y: Int) -> Bool {
   any outline in outlines { is_top(edges(outline), x, y) }
 }
 
-pub spec fn is_on_scenery(card: Card, surface: Surface, x: Int, y: Int) -> Bool {
-  match surface {
-    :ground => y == card.ground
-    :ledge => is_on(card.ledges, x, y)
-    :branch => is_on(card.branches, x, y)
+pub spec fn is_on_scenery(card: Card, perch: Perch) -> Bool {
+  match perch.surface {
+    :ground => perch.floor == card.ground
+    :ledge => is_on(card.ledges, perch.x, perch.floor)
+    :branch => is_on(card.branches, perch.x, perch.floor)
   }
 }
 
@@ -42,8 +42,7 @@ pub spec fn is_on_scenery(card: Card, surface: Surface, x: Int, y: Int) -> Bool 
 pub fn perches(card: Card) -> List<List<Perch>> {
   claim every column, found in result {
     every perch in found {
-      perch.x == column * column_width + column_width / 2
-        and is_on_scenery(card, perch.surface, perch.x, perch.floor)
+      perch.x == column * column_width + column_width / 2 and is_on_scenery(card, perch)
     }
   }
 
@@ -56,9 +55,7 @@ pub fn perches(card: Card) -> List<List<Perch>> {
 data Solid { top: Int, bottom: Int, is_level: Bool, surface: Surface }
 
 fn perches_at(card: Card, x: Coordinate) -> List<Perch> {
-  claim every perch in result {
-    perch.x == x and is_on_scenery(card, perch.surface, x, perch.floor)
-  }
+  claim every perch in result { perch.x == x and is_on_scenery(card, perch) }
 
   var solids = solids_at(card.ledges, :ledge, x) + solids_at(card.branches, :branch, x)
   solids.sort_by_int(solid => solid.top)
