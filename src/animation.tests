@@ -8,7 +8,7 @@ fn one_flake() -> Film {
   }
 
   look = Look { kind: :flake, radius: 50, shade: 0 }
-  var piece = Piece(look, stage, 2, Pose { at: Point { x: 100, y: -50 } })
+  var piece = Piece(0, look, stage, 2, Pose { at: Point { x: 100, y: -50 } })
   for (frame, x, y) in [(3, 100, 50), (5, 100, 250), (6, 120, 350), (10, 120, 1050)] {
     expect piece.fly_to(frame, Pose { at: Point { x, y }, spin: 10 * (frame - 2) })
   }

@@ -1,12 +1,12 @@
 // Chooses the releases. Each one is flown before anything is drawn, and one that goes wrong is
 // struck out, as if it had never happened, and tried again from another place.
 import random
-import ./card { Card }
+import ./card { Card, Mix }
 import ./film { Film }
 import ./flight { Flight, to_pixels }
 import ./geometry { Box, Point }
-import ./piece { Frame, Kind, Look, Piece, Pose, Stage, frames_per_second }
-import ./piles { Lane, Piles, Shed, Spot }
+import ./piece { Frame, Kind, Look, Piece, Pose, Stage, copies, frames_per_second }
+import ./piles { Lane, Piles, Shed, Spot, copies_shed }
 import ./stack { is_supported }
 import ./wind { Vector, Wind }
 
@@ -15,18 +15,19 @@ pub const max_tries = 200
 
 pub data Outcome {
   film: Film,
-  rejected: Int,   // releases that were tried and struck out
-  held_back: Int,  // pieces of the mix that were never released
+  rejected: Int,          // releases that were tried and struck out
+  held_back: List<Size>,  // the numbers of the pieces that were never released
 }
 
 // One piece of the mix, and when it's due.
-data Cue { kind: Kind, frame: Frame, tries: Int = 0 }
+data Cue { number: Size, kind: Kind, frame: Frame, tries: Int = 0 }
 
 // A piece on its first flight can still be struck out. One that has been shed can't, since others
 // have depended on it, so its whole way down was tried before it left its pile.
 type Origin = released(Cue) | shed
 
-data Airborne { piece: Piece, flight: Flight, lane: Lane, origin: Origin }
+type Airborne { piece: Piece, flight: Flight, lane: Lane, origin: Origin }
+  claim if @origin is :released(cue) { cue.number == @piece.number }
 
 type Director {
   stage: Stage,
@@ -37,11 +38,35 @@ type Director {
   airborne: List<Airborne> = [],
   gone: List<Piece> = [],
   rejected: Int = 0,
-  held_back: Int = 0,
+  held_back: List<Size> = [],
 }
   claim every piece in @gone { piece.latest().phase is :gone }
 
+// The pieces of a mix are numbered from 0.
+spec fn is_in_mix(mix: Mix, number: Int) -> Bool {
+  0 <= number < mix.seeds + mix.leaves + mix.flakes
+}
+
+spec fn copies_due(cues: [Cue], number: Int) -> Int { cues.count(cue => cue.number == number) }
+
+spec fn copies_in_air(bodies: [Airborne], number: Int) -> Int {
+  bodies.count(body => body.piece.number == number)
+}
+
+spec fn Director.copies(self, number: Int) -> Int {
+  copies_in_air(@airborne, number)
+    + @piles.copies(number)
+    + copies(@gone, number)
+    + @held_back.count(held => held == number)
+}
+
 pub fn direct(card: Card) -> Outcome {
+  // Each piece of the mix is in the film once, or else was held back, and there are no others.
+  claim every n: Int {
+    copies(result.film.pieces, n) + result.held_back.count(held => held == n)
+      == Int(is_in_mix(card.mix, n))
+  }
+
   // Whatever is left in the picture lies on the card's scenery, or on another of the film's pieces.
   claim every piece in result.film.pieces {
     piece.latest().phase is :gone or is_supported(piece, card, result.film.pieces)
@@ -57,6 +82,9 @@ pub fn direct(card: Card) -> Outcome {
   var now: Frame = 0
   while not cues.is_empty() or not director.airborne.is_empty() {
     invariant identical(director.piles.card, card)
+    invariant every n: Int {
+      director.copies(n) + copies_due(cues, n) == Int(is_in_mix(card.mix, n))
+    }
 
     while cues.last() is some(cue) and cue.frame <= now {
       director.airborne.push(director.release(cue))
@@ -68,31 +96,30 @@ pub fn direct(card: Card) -> Outcome {
   }
 
   pieces = director.piles.pieces() + take director.gone
-  if pieces.size + director.held_back != card.mix.seeds + card.mix.leaves + card.mix.flakes {
-    panic("every piece of the mix is resting, gone or held back")
-  }
-
   Outcome { film: Film(stage, pieces), rejected: director.rejected, held_back: director.held_back }
 }
 
 // Spreads each kind evenly over the card's seconds. The latest cue comes first.
 fn schedule(card: Card, edit rng: random.Rng) -> List<Cue> {
+  claim every n: Int { copies_due(result, n) == Int(is_in_mix(card.mix, n)) }
+
   frames = card.seconds * frames_per_second
   var cues = List<Cue>()
-  for kind in Kind.all {
-    count = match kind {
-      :seed => card.mix.seeds
-      :leaf => card.mix.leaves
-      :flake => card.mix.flakes
-    }
-
-    for i in 0..count {
-      cues.push(Cue { kind, frame: (i * frames + rng.below(frames)) / count })
-    }
-  }
-
+  add_cues(edit cues, :seed, card.mix.seeds, frames, edit rng)
+  add_cues(edit cues, :leaf, card.mix.leaves, frames, edit rng)
+  add_cues(edit cues, :flake, card.mix.flakes, frames, edit rng)
   cues.sort_by_int(cue => -cue.frame)
   cues
+}
+
+fn add_cues(edit cues: List<Cue>, kind: Kind, count: Size, frames: Int, edit rng: random.Rng) {
+  proved require every n: Int { copies_due(cues, n) == Int(0 <= n < cues.size) }
+  claim every n: Int { copies_due(cues, n) == Int(0 <= n < cues.size) }
+  claim cues.size == old cues.size + count
+
+  for i in 0..count {
+    cues.push(Cue { number: cues.size, kind, frame: (i * frames + rng.below(frames)) / count })
+  }
 }
 
 // The speed at which a piece is already falling when it comes into view, in pixels a second.
@@ -108,7 +135,7 @@ fn Director.release(edit self, cue: Cue) -> Airborne {
   pose = Pose { at: @entry_point(radius, time), spin: @rng.below(360) }
   velocity = Vector { x: @wind.at(to_pixels(pose.at), time).x, y: entry_speed }
   Airborne {
-    piece: Piece(look, @stage, cue.frame, pose),
+    piece: Piece(cue.number, look, @stage, cue.frame, pose),
     flight: Flight(cue.kind, cue.frame, pose, velocity, edit @rng),
     lane: if @rng.chance(share_among_branches) { :among_branches } else { :in_the_open },
     origin: :released(cue),
@@ -134,9 +161,14 @@ fn Director.entry_point(edit self, radius: Int, time: F64) -> Point {
 
 fn Director.advance_to(edit self, now: Frame) {
   claim identical(@piles.card, old @piles.card)
+  claim every n: Int { @copies(n) == (old self).copies(n) }
 
   var moving = replace(edit @airborne, [])
   while moving.pop() is some(next) {
+    invariant every n: Int {
+      @copies(n) + copies_in_air(moving, n) == (old self).copies(n)
+    }
+
     if next.flight.frame >= now { @airborne.push(next) } else { @step(next, edit moving) }
   }
 }
@@ -144,6 +176,10 @@ fn Director.advance_to(edit self, now: Frame) {
 // Moves a piece on by one frame, and adds whatever is then in the air to `moving`.
 fn Director.step(edit self, take body: Airborne, edit moving: List<Airborne>) {
   claim identical(@piles.card, old @piles.card)
+  claim every n: Int {
+    @copies(n) + copies_in_air(moving, n)
+      == (old self).copies(n) + copies_in_air(old moving, n) + Int((old body).piece.number == n)
+  }
 
   body.flight.step(@wind)
   (frame, pose) = (body.flight.frame, body.flight.pose)
@@ -170,16 +206,30 @@ fn went_unseen(piece: Piece) -> Bool {
 
 // Returns false, with no pile changed, if the landing or anything that follows from it is refused.
 fn Director.land(edit self, spot: Spot, body: Airborne, edit moving: List<Airborne>) -> Bool {
-  var launched = List<Airborne>()
-  @piles.land(spot, body.piece, body.flight.frame, body.flight.pose, shed => {
-    flight = clear_way_down(shed, @wind, edit @rng) else return false
-    launched.push(Airborne { piece: shed.piece, flight, lane: shed.lane, origin: :shed })
+  claim identical(@piles.card, old @piles.card)
+  claim every n: Int {
+    @copies(n) + copies_in_air(moving, n)
+      == (old self).copies(n)
+        + copies_in_air(old moving, n)
+        + Int(result and body.piece.number == n)
+  }
+
+  var flights = List<Flight>()
+  sheds = @piles.land(spot, body.piece, body.flight.frame, body.flight.pose, shed => {
+    flights.push(clear_way_down(shed, @wind, edit @rng) else return false)
     true
   }) catch _ {
     return false
   }
 
-  moving.append(launched)
+  for i, shed in sheds {
+    invariant every n: Int {
+      copies_in_air(moving, n) == copies_in_air(old moving, n) + copies_shed(sheds[..i], n)
+    }
+
+    moving.push(Airborne { piece: shed.piece, flight: flights[i], lane: shed.lane, origin: :shed })
+  }
+
   true
 }
 
@@ -216,7 +266,7 @@ fn leaves_picture(piece: Piece, flight: Flight, wind: Wind) -> Bool {
 fn Director.reject(edit self, cue: Cue, edit moving: List<Airborne>) {
   @rejected += 1
   if cue.tries + 1 == max_tries {
-    @held_back += 1
+    @held_back.push(cue.number)
   } else {
     moving.push(@release(Cue { ..cue, tries: cue.tries + 1 }))
   }

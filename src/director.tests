@@ -1,4 +1,4 @@
-import ./card { Mix, Weather }
+import ./card { Weather }
 import ./geometry { Outline, pixel }
 
 fn box(x: Int, y: Int, width: Int, height: Int) -> Box {
@@ -36,7 +36,7 @@ test "the whole mix is released, in the card's seconds, though some tries are re
   outcome = direct(plain_card())
   pieces = outcome.film.pieces
   expect Kind.all.map(kind => pieces.count(piece => piece.look.kind == kind)) == [10, 20, 30]
-  expect outcome.rejected > 0 and outcome.held_back == 0
+  expect outcome.rejected > 0 and outcome.held_back.size == 0
   for second in 0..6 {
     due = pieces.count(piece => piece.keys[0].frame / frames_per_second == second)
     expect 8 <= due <= 12
@@ -51,7 +51,7 @@ test "the seed alone decides the film" {
 test "every piece is held back if the greeting leaves no way past" {
   outcome = direct(Card { ..plain_card(), greeting: box(0, 0, 320, 230) })
   expect outcome.film.pieces.is_empty()
-  expect (outcome.held_back, outcome.rejected) == (60, 60 * max_tries)
+  expect (outcome.held_back.size, outcome.rejected) == (60, 60 * max_tries)
 }
 
 test "a steady wind brings pieces in at its own side only" {
@@ -136,5 +136,7 @@ test "any small card in any weather is finished, with every piece accounted for"
   })
 
   census = outcome.film.census(outcome.film.length())
-  expect census.falling == 0 and census.resting + census.gone + outcome.held_back == 21
+  expect census.falling == 0 and census.resting + census.gone + outcome.held_back.size == 21
+  numbers = outcome.film.pieces.map(piece => piece.number) + outcome.held_back
+  expect numbers.sorted() == List.filled_by(21, number => Size(number))
 }

@@ -11,6 +11,8 @@ pub type Film { pub readonly stage: Stage, pub readonly pieces: List<Piece> }
   }
 
 pub fn Film.new(stage: Stage, take pieces: List<Piece>) -> Film {
+  claim result.stage == stage and is_permutation(result.pieces, old pieces)
+
   // What comes down later is drawn in front.
   pieces.sort_by_int(piece => piece.latest().frame)
   Film { stage, pieces }

@@ -52,8 +52,8 @@ fn run(options: Options) {
     fail Failure.write_failed("couldn't write the output: {e}")
   }
 
-  if outcome.held_back > 0 {
-    Log.line("seedfall: held back {outcome.held_back} of the mix, for want of a clear path")
+  if outcome.held_back.size > 0 {
+    Log.line("seedfall: held back {outcome.held_back.size} of the mix, for want of a clear path")
   }
 }
 

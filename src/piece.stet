@@ -29,7 +29,12 @@ pub data Key { frame: Frame, pose: Pose, phase: Phase }
 
 pub data Stage { picture: Box, greeting: Box }
 
-pub type Piece { pub readonly look: Look, pub readonly stage: Stage, pub readonly keys: List<Key> }
+pub type Piece {
+  pub readonly number: Size,  // which piece of the mix it is
+  pub readonly look: Look,
+  pub readonly stage: Stage,
+  pub readonly keys: List<Key>,
+}
   claim @keys.size >= 1
 
   // It keeps clear of the greeting at each key, and on the way from each to the next.
@@ -69,15 +74,20 @@ pub proof fn never_covers_the_greeting(piece: Piece, i: Int, part: Int, whole: I
   passing_never_covers(piece.stage.greeting, from, to, piece.look.radius, part, whole)
 }
 
+// How many times one piece of the mix is in a list.
+pub spec fn copies(pieces: [Piece], number: Int) -> Int {
+  pieces.count(piece => piece.number == number)
+}
+
 fn is_out_of_sight(stage: Stage, at: Point, radius: Radius) -> Bool {
   stage.picture.lets_pass(at, at, radius)
 }
 
-pub fn Piece.new(look: Look, stage: Stage, frame: Frame, pose: Pose) -> Piece {
+pub fn Piece.new(number: Size, look: Look, stage: Stage, frame: Frame, pose: Pose) -> Piece {
   require is_out_of_sight(stage, pose.at, look.radius)
   require stage.greeting.lets_pass(pose.at, pose.at, look.radius)
 
-  Piece { look, stage, keys: [Key { frame, pose, phase: :falling }] }
+  Piece { number, look, stage, keys: [Key { frame, pose, phase: :falling }] }
 }
 
 pub fn Piece.latest(self) -> Key { @keys[@keys.size - 1] }
@@ -123,7 +133,7 @@ pub fn Piece.come_to_rest(edit self, frame: Frame, pose: Pose) -> Bool {
   require @latest().phase is :falling, frame > @latest().frame, pose.at != @latest().pose.at
   claim result == (old self).can_reach(pose.at)
   claim if result { @keys == old @keys + [Key { frame, pose, phase: :resting }] }
-  claim @look == old @look
+  claim @look == old @look and @number == old @number
 
   if not @can_reach(pose.at) { return false }
   @keys.push(Key { frame, pose, phase: :resting })
@@ -144,7 +154,7 @@ test "a piece flies round the greeting, but not into it, and is gone once it's o
   }
 
   look = Look { kind: :flake, radius: 50, shade: 0 }
-  var piece = Piece(look, stage, 0, Pose { at: Point { x: 500, y: -50 } })
+  var piece = Piece(0, look, stage, 0, Pose { at: Point { x: 500, y: -50 } })
   expect not piece.fly_to(1, Pose { at: Point { x: 500, y: 351 } })
   expect not piece.fly_to(1, Pose { at: Point { x: 500, y: 900 } })
   expect piece.fly_to(1, Pose { at: Point { x: 650, y: 350 } })

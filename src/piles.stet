@@ -1,7 +1,7 @@
 // All the card's stacks, and what happens when a piece comes down on one.
 import ./card { Card }
 import ./geometry { Point, pixel }
-import ./piece { Frame, Piece, Pose }
+import ./piece { Frame, Piece, Pose, copies }
 import ./stack { Stack, is_supported, supports_its_pieces }
 import ./terrain { column_width, is_on_scenery, largest_step }
 
@@ -82,7 +82,18 @@ spec fn only_unsettles(after: [List<Stack>], before: [List<Stack>], a: Spot, b: 
   }
 }
 
+spec fn copies_in_stacks(columns: [List<Stack>], number: Int) -> Int {
+  columns.sum(column => column.sum(stack => stack.copies(number)))
+}
+
+pub spec fn copies_shed(sheds: [Shed], number: Int) -> Int {
+  sheds.count(shed => shed.piece.number == number)
+}
+
+pub spec fn Piles.copies(self, number: Int) -> Int { copies_in_stacks(@columns, number) }
+
 pub fn Piles.new(card: Card) -> Piles {
+  claim every n: Int { result.copies(n) == 0 }
   claim identical(result.card, card)
 
   columns = terrain.perches(card).map(column => column.map(perch => Stack(perch)))
@@ -94,9 +105,18 @@ pub fn Piles.pieces(self) -> List<Piece> {
     piece.latest().phase is :resting and is_supported(piece, @card, result)
   }
 
+  claim every n: Int { copies(result, n) == @copies(n) }
+
   var all = List<Piece>()
-  for column in @columns {
-    for stack in column {
+  for at, column in @columns {
+    invariant every n: Int { copies(all, n) == copies_in_stacks(@columns[..at], n) }
+
+    for level, stack in column {
+      invariant every n: Int {
+        copies(all, n)
+          == copies_in_stacks(@columns[..at], n) + column[..level].sum(done => done.copies(n))
+      }
+
       all.append(stack.pieces.map(piece => piece.value))
       proof supports_its_pieces(stack, @card, all)
     }
@@ -134,8 +154,9 @@ pub fn Piles.in_the_way(self, piece: Piece, to: Point, lane: Lane) -> Spot? {
 }
 
 // Lands a piece whose next step, to `pose` in `frame`, has met this stack, and plays out any
-// avalanche that follows. `launch` is given each piece that goes over an edge, and says whether it
-// has a clear way down. If any part is refused, so is the whole, and nothing has changed.
+// avalanche that follows. `launch` is shown each piece that goes over an edge, and says whether it
+// has a clear way down. Those pieces are returned, in the same order. If any part is refused, so is
+// the whole, and nothing has changed.
 pub fn Piles.land(
   edit self,
   spot: Spot,
@@ -143,8 +164,14 @@ pub fn Piles.land(
   frame: Frame,
   pose: Pose,
   launch: fn(Shed) -> Bool,
-) {
+) -> List<Shed> {
   claim if fails { identical(self, old self) }
+  claim if succeeds {
+    every n: Int {
+      @copies(n) + copies_shed(result, n) == (old self).copies(n) + Int(piece.number == n)
+    }
+  }
+
   claim identical(@card, old @card)
 
   spec original = @columns
@@ -164,13 +191,16 @@ pub fn Piles.land(
     prove stack.perch == original[column][level].perch
   }
 
-  @columns = take landing.columns
+  Landing { columns, shed, .. } = take landing
+  @columns = columns
+  shed
 }
 
 // The stacks while a landing is played out, when some may be too steep.
 type Landing {
   columns: List<List<Stack>>,
   before: Map<Spot, Stack> = Map(),  // how the stacks were that it has changed
+  shed: List<Shed> = [],
   original: ProofOnly<List<List<Stack>>>,
 }
   claim every spot: Spot {
@@ -196,6 +226,10 @@ spec fn has_spot(columns: [List<Stack>], spot: Spot) -> Bool {
 
 spec fn has_same_spots(a: [List<Stack>], b: [List<Stack>]) -> Bool {
   a.size == b.size and every column in 0..a.size { a[column].size == b[column].size }
+}
+
+spec fn Landing.copies(self, number: Int) -> Int {
+  copies_in_stacks(@columns, number) + copies_shed(@shed, number)
 }
 
 fn Landing.at(self, spot: Spot) -> read Stack { @columns[spot.column][spot.level] }
@@ -230,6 +264,9 @@ fn Landing.undo(take self) -> List<List<Stack>> {
 
 fn Landing.touch_down(edit self, spot: Spot, piece: Piece, frame: Frame, pose: Pose) {
   claim only_unsettles(@columns, old @columns, spot, spot)
+  claim if succeeds {
+    every n: Int { @copies(n) == (old self).copies(n) + Int(piece.number == n) }
+  }
 
   stack = @at(spot)
   seat = stack.seat(piece, pose.at.x)
@@ -248,6 +285,10 @@ fn Landing.settle(edit self, start: Spot, launch: fn(Shed) -> Bool) {
   proved require every spot: Spot { is_stable(@columns, spot) or is_near(spot, start) }
   claim if succeeds {
     every spot: Spot { is_stable(@columns, spot) }
+  }
+
+  claim if succeeds {
+    every n: Int { @copies(n) == (old self).copies(n) }
   }
 
   var unsure = Deque<Spot>()
@@ -394,6 +435,9 @@ fn carries_on(stack: Stack, neighbor: Stack) -> Bool {
 
 fn Landing.slide(edit self, from: Spot, onto: Spot, side: Side) {
   claim only_unsettles(@columns, old @columns, from, onto)
+  claim if succeeds {
+    every n: Int { @copies(n) == (old self).copies(n) }
+  }
 
   start = max(@at(from).changed_at + 1, @at(onto).changed_at + 1 - slide_frames)
   piece = @lift(from, start)
@@ -404,10 +448,15 @@ fn Landing.slide(edit self, from: Spot, onto: Spot, side: Side) {
 
 fn Landing.spill(edit self, from: Spot, side: Side, launch: fn(Shed) -> Bool) {
   claim only_unsettles(@columns, old @columns, from, from)
+  claim if succeeds {
+    every n: Int { @copies(n) == (old self).copies(n) }
+  }
 
   piece = @lift(from, @at(from).changed_at + 1)
   lane = Lane.below(@at(from).perch.floor + largest_step)
-  if not launch(Shed { piece, side, lane }) { fail Refusal.covers_greeting }
+  shed = Shed { piece, side, lane }
+  if not launch(shed) { fail Refusal.covers_greeting }
+  @shed.push(shed)
 }
 
 fn Landing.remember(edit self, spot: Spot) {
@@ -416,6 +465,7 @@ fn Landing.remember(edit self, spot: Spot) {
 
 fn Landing.lift(edit self, spot: Spot, frame: Frame) -> Piece {
   claim only_unsettles(@columns, old @columns, spot, spot)
+  claim every n: Int { @copies(n) + Int(result.number == n) == (old self).copies(n) }
 
   @remember(spot)
   @columns[spot.column][spot.level].lift(frame)
@@ -423,6 +473,11 @@ fn Landing.lift(edit self, spot: Spot, frame: Frame) -> Piece {
 
 fn Landing.put(edit self, spot: Spot, take piece: Piece, frame: Frame, pose: Pose) {
   claim only_unsettles(@columns, old @columns, spot, spot)
+  claim if succeeds {
+    every n: Int {
+      @copies(n) == (old self).copies(n) + Int((old piece).number == n)
+    }
+  }
 
   if not piece.stage.picture.holds(pose.at) { fail Refusal.no_room }
   @remember(spot)

@@ -25,7 +25,7 @@ fn Bench.release(self, kind: Kind, x: Int, frame: Frame) -> Piece {
   picture = Box { left: 0, top: 0, right: @card.width, bottom: @card.height }
   look = Look { kind, radius: kind.smallest, shade: 0 }
   above = Pose { at: Point { x: x * pixel, y: -200 } }
-  Piece(look, Stage { picture, greeting: @card.greeting }, frame, above)
+  Piece(0, look, Stage { picture, greeting: @card.greeting }, frame, above)
 }
 
 // Drops a piece straight down from `x`, long after the last one. Only the first `max_shed` pieces
@@ -35,12 +35,13 @@ fn Bench.drop(edit self, kind: Kind, x: Int, max_shed: Int = Int.max_value()) {
   piece = @release(kind, x, @frame)
   to = Point { x: x * pixel, y: 2000 }
   spot = @piles.in_the_way(piece, to, :among_branches) else panic("there's always the ground")
-  var launched = List<Shed>()
-  @piles.land(spot, piece, @frame + 1, Pose { at: to }, shed => {
-    launched.push(shed)
-    launched.size <= max_shed
+  var asked = 0
+  launched = @piles.land(spot, piece, @frame + 1, Pose { at: to }, _ => {
+    asked += 1
+    asked <= max_shed
   })
 
+  expect launched.size == asked
   @shed.append(launched)
 }
 

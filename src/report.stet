@@ -11,7 +11,7 @@ pub fn counts(outcome: Outcome) -> Text {
     text.add("{cells.join(" ")}\n")
   }
 
-  text.add("{outcome.film.pieces.size} released, {outcome.held_back} held back, ")
+  text.add("{outcome.film.pieces.size} released, {outcome.held_back.size} held back, ")
   text.add("{outcome.rejected} rejected\n")
   text
 }

@@ -60,6 +60,10 @@ pub proof fn supports_its_pieces(stack: Stack, card: Card, all: [Piece]) {
 
 pub fn Stack.new(perch: Perch) -> Stack { Stack { perch } }
 
+pub spec fn Stack.copies(self, number: Int) -> Int {
+  @pieces.count(piece => piece.number == number)
+}
+
 // The y that the next piece would lie on.
 pub fn Stack.top(self) -> Int {
   if @pieces.last() is some(piece) { upper_side(piece) } else { @perch.floor }
@@ -83,6 +87,9 @@ pub fn Stack.put(edit self, take piece: Piece, frame: Frame, pose: Pose) -> Bool
   }
 
   claim @pieces[..old @pieces.size] == old @pieces
+  claim every n: Int {
+    @copies(n) == (old self).copies(n) + Int(result and (old piece).number == n)
+  }
 
   if not piece.come_to_rest(frame, pose) { return false }
   @pieces.push(Frozen.of(piece))
@@ -96,6 +103,7 @@ pub fn Stack.lift(edit self, frame: Frame) -> Piece {
   require @pieces.size > 0, frame > @changed_at
   claim @pieces == (old @pieces)[..old @pieces.size - 1] and @changed_at == frame
   claim result.latest().phase is :falling and result.latest().frame == frame
+  claim every n: Int { @copies(n) + Int(result.number == n) == (old self).copies(n) }
 
   var piece = (@pieces.pop() else panic("the stack has a piece")).value
   piece.set_off(frame)

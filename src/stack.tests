@@ -8,7 +8,7 @@ fn falling(kind: Kind) -> Piece {
   }
 
   look = Look { kind, radius: kind.smallest, shade: 0 }
-  var piece = Piece(look, stage, 0, Pose { at: Point { x: 300, y: -200 } })
+  var piece = Piece(0, look, stage, 0, Pose { at: Point { x: 300, y: -200 } })
   expect piece.fly_to(1, Pose { at: Point { x: 300, y: 980 } })
   piece
 }
