@@ -4,30 +4,13 @@ import markup
 import ./film { Film }
 import ./piece { Frame, Key, Piece, Pose, frames_per_second }
 import ./sprites
+import ./track { Channel, is_clear_path }
 
 // The pieces fade out at the end, so that the piles don't blink away as the film repeats.
 const fade = frames_per_second
 
-// A piece's transforms, from the innermost out. Only `place` moves it: the others turn or shrink
-// it about its own position, so they can't take it outside its radius.
-table Channel | transform: Str {
-  spin        | "rotate"
-  face        | "scale"
-  tilt        | "rotate"
-  place       | "translate"
-}
-
-fn Channel.numbers(self, pose: Pose) -> (Int, Int) {
-  match self {
-    :spin => (pose.spin, 0)
-    :face => (pose.face, 0)
-    :tilt => (pose.tilt, 0)
-    :place => (pose.at.x, pose.at.y)
-  }
-}
-
-fn Channel.value(self, pose: Pose) -> Text {
-  match self {
+fn value(channel: Channel, pose: Pose) -> Text {
+  match channel {
     :spin => "{pose.spin}"
     :face => "1 {F64(pose.face) / 100.0}"
     :tilt => "{pose.tilt}"
@@ -67,48 +50,37 @@ fn Timeline.element(self, opening: Str, values: [Text], frames: [Frame]) -> Html
   markup.any_html("<{opening} values=\"{values.join(";")}\" {timing}/>")
 }
 
-fn animate_piece(piece: Piece, timeline: Timeline) -> Html {
-  // A piece waits out of sight until it's released, and stays where it ends up.
-  (first, last) = (piece.keys[0], piece.latest())
-  var keys = List<Key>()
-  if first.frame > 0 { keys.push(Key { ..first, frame: 0 }) }
-  keys.extend(piece.keys)
-  keys.push(Key { ..last, frame: timeline.length })
+fn Timeline.motion(self, channel: Channel, keys: [Key]) -> Html {
+  @element(
+    "animateTransform attributeName=\"transform\" type=\"{channel.transform}\"",
+    keys.map(key => value(channel, key.pose)),
+    keys.map(key => key.frame),
+  )
+}
 
+fn animate_piece(piece: Piece, timeline: Timeline) -> Html {
+  // The path that's written keeps clear of the greeting.
+  claim before Timeline.motion(_, channel, keys) {
+    if channel is :place { is_clear_path(keys, piece.stage.greeting, piece.look.radius) }
+  }
+
+  keys = track.whole_film(piece, timeline.length)
+  last = piece.latest()
   var drawn = sprites.sprite(piece.look)
   for channel in Channel.all {
-    bends = without_straight_runs(keys, channel)
-    final = channel.value(last.pose)
-    if bends.any(key => channel.numbers(key.pose) != channel.numbers(last.pose)) {
-      motion = timeline.element(
-        "animateTransform attributeName=\"transform\" type=\"{channel.transform}\"",
-        bends.map(key => channel.value(key.pose)),
-        bends.map(key => key.frame),
-      )
+    bends = track.without_straight_runs(keys, channel)
+    proof if channel is :place {
+      track.stays_clear(keys, bends, piece.stage.greeting, piece.look.radius)
+    }
 
+    final = value(channel, last.pose)
+    if bends.any(key => channel.numbers(key.pose) != channel.numbers(last.pose)) {
+      motion = timeline.motion(channel, bends)
       drawn = "<g transform='{channel.transform}({final})'>{motion}{drawn}</g>"
-    } else if channel is :place or final != channel.value(Pose { at: last.pose.at }) {
+    } else if channel is :place or final != value(channel, Pose { at: last.pose.at }) {
       drawn = "<g transform='{channel.transform}({final})'>{drawn}</g>"
     }
   }
 
   "{drawn}\n"
-}
-
-// Leaves out each key that a viewer would pass through anyway, exactly and at the same time.
-fn without_straight_runs(keys: [Key], channel: Channel) -> List<Key> {
-  var bends = List<Key>()
-  for i, key in keys {
-    if i == 0 or i == keys.size - 1 or is_bend(keys[i - 1], key, keys[i + 1], channel) {
-      bends.push(key)
-    }
-  }
-
-  bends
-}
-
-fn is_bend(before: Key, key: Key, after: Key, channel: Channel) -> Bool {
-  (a, b, c) = (channel.numbers(before.pose), channel.numbers(key.pose), channel.numbers(after.pose))
-  (coming, going) = (key.frame - before.frame, after.frame - key.frame)
-  (b.0 - a.0) * going != (c.0 - b.0) * coming or (b.1 - a.1) * going != (c.1 - b.1) * coming
 }

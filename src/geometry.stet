@@ -55,6 +55,31 @@ pub proof fn passing_never_covers(
   claim not is_covered(box, from, to, radius, part, whole)
 }
 
+pub spec data Share { part: Int, whole: Int }
+
+// Whether a disc stays out of the box at every instant of a straight step.
+pub spec fn is_clear(box: Box, from: Point, to: Point, radius: Int) -> Bool {
+  opaque
+  every share: Share {
+    if 0 <= share.part <= share.whole {
+      not is_covered(box, from, to, radius, share.part, share.whole)
+    }
+  }
+}
+
+pub proof fn passing_is_clear(box: Box, from: Point, to: Point, radius: Radius) {
+  require box.lets_pass(from, to, radius)
+  claim is_clear(box, from, to, radius)
+
+  prove every share: Share {
+    if 0 <= share.part <= share.whole {
+      not is_covered(box, from, to, radius, share.part, share.whole)
+    }
+  } by {
+    passing_never_covers(box, from, to, radius, share.part, share.whole)
+  }
+}
+
 // A side of an outline. Its ends are in order of x, whichever way the outline goes round.
 pub data Edge { left: Point, right: Point } where left.x <= right.x
 
