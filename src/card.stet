@@ -56,7 +56,26 @@ pub data Card {
 
 pub data BadCard { message: Text }
 
+spec fn is_box_of(box: Box, given: GreetingFile) -> Bool {
+  box.left == 10 * given.x
+    and box.top == 10 * given.y
+    and box.right == 10 * (given.x + given.width)
+    and box.bottom == 10 * (given.y + given.height)
+}
+
 pub fn parse(source: [u8]) -> Card {
+  // The box is the one that the file gives, in tenths of a pixel.
+  claim if succeeds {
+    json.decode_strict<CardFile>(source) returns given
+      and is_box_of(result.greeting, given.greeting)
+  }
+
+  // Neither the ground nor any outline was found to overlap it.
+  claim if succeeds {
+    result.greeting.bottom <= result.ground
+      and every outline in result.branches + result.ledges { not result.greeting.overlaps(outline) }
+  }
+
   file = json.decode_strict<CardFile>(source) catch e { fail BadCard { message: "{e}" } }
   GreetingFile { text, x, y, width, height } = file.greeting
   if x + width > file.width or y + height > file.height {

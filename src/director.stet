@@ -61,6 +61,10 @@ spec fn Director.copies(self, number: Int) -> Int {
 }
 
 pub fn direct(card: Card) -> Outcome {
+  // Each piece has kept out of the card's own box, and comes and goes outside the card's edges.
+  claim result.film.stage.greeting == card.greeting
+  claim result.film.stage.picture == Box { left: 0, top: 0, right: card.width, bottom: card.height }
+
   // Each piece of the mix is in the film once, or else was held back, and there are no others.
   claim every n: Int {
     copies(result.film.pieces, n) + result.held_back.count(held => held == n)

@@ -33,3 +33,34 @@ test "an outline may touch the box or pass its corner" {
   expect not box.overlaps([at(0, 200), at(200, 0), at(0, 0)])
   expect box.overlaps([at(0, 201), at(201, 0), at(0, 0)])
 }
+
+// Two convex shapes are apart if their shadows are, along a line at right angles to one of their
+// edges.
+fn are_apart(a: [Point], b: [Point]) -> Bool {
+  [a, b].any(shape => {
+    List.filled_by(shape.size, i => (shape[i], shape[(i + 1) % shape.size])).any(((from, to)) => {
+      (dx, dy) = (to.y - from.y, from.x - to.x)
+      ours = a.map(point => point.x * dx + point.y * dy).sorted()
+      theirs = b.map(point => point.x * dx + point.y * dy).sorted()
+      from != to and (ours[ours.size - 1] <= theirs[0] or theirs[theirs.size - 1] <= ours[0])
+    })
+  })
+}
+
+test "every triangle on a grid round the box overlaps it just when a plain model says so" {
+  corners = [at(100, 100), at(200, 100), at(200, 160), at(100, 160)]
+  var grid = List<Point>()
+  for x in [-200, 50, 100, 150, 200, 500] {
+    for y in [-50, 70, 100, 130, 160, 400] { grid.push(at(x, y)) }
+  }
+
+  for i, a in grid {
+    for j in i..grid.size {
+      for c in grid[j..] {
+        triangle: Outline = [a, grid[j], c]
+        is_a_point = a == c  // Nothing is drawn for that.
+        expect box.overlaps(triangle) == not (is_a_point or are_apart(triangle, corners))
+      }
+    }
+  }
+}

@@ -23,6 +23,15 @@ Options is cli.Cli { card as "CARD", out as "-o --out FILE" }
 // The ways that a run can fail. Each one holds the message for the user.
 type Failure = bad_input(Text) | write_failed(Text)
 
+// The pieces are kept out of the box of the card that was read, and the greeting is drawn in it.
+claim before animation.animate(film) {
+  last card.parse returned given and film.stage.greeting == given.greeting
+}
+
+claim before backdrop.document(drawn, _) {
+  last card.parse returned given and drawn.greeting == given.greeting
+}
+
 fn read_card(options: Options) -> Card {
   if options.card.path() is some(from) and options.out is some(to) {
     is_same = io.is_same_file(from, to.path()) catch e { fail Failure.bad_input("{e}") }
