@@ -3,6 +3,7 @@
 // Reads a card's description, and writes the card as an animated SVG.
 import cli
 import io
+import markup
 import system
 import ./animation
 import ./backdrop
@@ -47,22 +48,29 @@ fn read_card(options: Options) -> Card {
   card.parse(source) catch e { fail Failure.bad_input("{options.card.text()}: {e.message}") }
 }
 
-fn run(options: Options) {
-  var wanted = read_card(options)
-  if options.seed is some(seed) { wanted.seed = seed }
+// Returns the output, and how many pieces were held back. It can't reach a clock, the system's
+// random numbers or anything else outside, so the same card always gives the same output.
+fn make(wanted: Card, is_counts: Bool) -> (Text, Size) uses markup.any_html {
   outcome = director.direct(wanted)
-  output = if options.counts {
+  output = if is_counts {
     report.counts(outcome)
   } else {
     backdrop.document(wanted, animation.animate(outcome.film))
   }
 
+  (output, outcome.held_back.size)
+}
+
+fn run(options: Options) {
+  var wanted = read_card(options)
+  if options.seed is some(seed) { wanted.seed = seed }
+  (output, held_back) = make(wanted, options.counts)
   io.save_or_print(options.out?.path(), add => add(output)) catch e {
     fail Failure.write_failed("couldn't write the output: {e}")
   }
 
-  if outcome.held_back.size > 0 {
-    Log.line("seedfall: held back {outcome.held_back.size} of the mix, for want of a clear path")
+  if held_back > 0 {
+    Log.line("seedfall: held back {held_back} of the mix, for want of a clear path")
   }
 }
 

@@ -17,9 +17,12 @@ pub table Kind | half_thickness: Radius | smallest: Radius | largest: Radius {
 // However a piece is posed, its drawing stays within `radius` of its position.
 pub data Look { kind: Kind, radius: Radius, shade: u8 }
 
+// A drawing that was stretched could reach outside its radius.
+pub type Face = Int where 0 < it <= 100
+
 // The drawing is turned by `spin` degrees, squashed to `face` percent of its height, and then
 // turned by `tilt` degrees.
-pub data Pose { at: Point, tilt: Int = 0, face: Int = 100, spin: Int = 0 }
+pub data Pose { at: Point, tilt: Int = 0, face: Face = 100, spin: Int = 0 }
 
 // A piece that's sliding down a pile counts as falling.
 pub type Phase = falling | resting | gone
