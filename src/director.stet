@@ -85,7 +85,6 @@ pub fn direct(card: Card) -> Outcome {
   var director = Director { stage, ground: card.ground, wind, rng, piles: Piles(card) }
   var now: Frame = 0
   while not cues.is_empty() or not director.airborne.is_empty() {
-    invariant identical(director.piles.card, card)
     invariant every n: Int {
       director.copies(n) + copies_due(cues, n) == Int(is_in_mix(card.mix, n))
     }

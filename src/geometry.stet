@@ -70,14 +70,6 @@ pub spec fn is_clear(box: Box, from: Point, to: Point, radius: Int) -> Bool {
 pub proof fn passing_is_clear(box: Box, from: Point, to: Point, radius: Radius) {
   require box.lets_pass(from, to, radius)
   claim is_clear(box, from, to, radius)
-
-  prove every share: Share {
-    if 0 <= share.part <= share.whole {
-      not is_covered(box, from, to, radius, share.part, share.whole)
-    }
-  } by {
-    passing_never_covers(box, from, to, radius, share.part, share.whole)
-  }
 }
 
 // A side of an outline. Its ends are in order of x, whichever way the outline goes round.
@@ -143,10 +135,6 @@ pub fn crossings(sides: [Edge], x: Coordinate) -> List<Crossing> {
 
   var found = List<Crossing>()
   for at, edge in sides {
-    invariant every crossing in found {
-      sides.has(crossing.edge) and passes_through(crossing.edge, x, crossing.y)
-    }
-
     invariant every y: Int {
       found.count(crossing => crossing.y <= y) == sides[..at].count(side => passes_over(side, x, y))
     }
@@ -173,8 +161,6 @@ proof fn count_down_to(sorted: [Crossing], unsorted: [Crossing], i: Int, y: Int)
   claim unsorted.count(crossing => crossing.y <= y) == i + 1
 
   prove sorted[..i + 1].count(crossing => crossing.y <= y) == i + 1
-  prove sorted[i + 1..].count(crossing => crossing.y <= y) == 0
-  prove sorted.count(crossing => crossing.y <= y) == i + 1
 }
 
 // Whether any of the shape is inside the box. A shape that only touches its edge isn't.

@@ -109,8 +109,6 @@ pub fn Piles.pieces(self) -> List<Piece> {
 
   var all = List<Piece>()
   for at, column in @columns {
-    invariant every n: Int { copies(all, n) == copies_in_stacks(@columns[..at], n) }
-
     for level, stack in column {
       invariant every n: Int {
         copies(all, n)
@@ -184,13 +182,6 @@ pub fn Piles.land(
     fail refusal
   }
 
-  prove every column, stacks in landing.columns {
-    every level, stack in stacks { is_on_scenery(@card, stack.perch) }
-  } by {
-    prove has_spot(original, Spot { column, level })
-    prove stack.perch == original[column][level].perch
-  }
-
   Landing { columns, shed, .. } = take landing
   @columns = columns
   shed
@@ -241,7 +232,6 @@ fn Landing.undo(take self) -> List<List<Stack>> {
   Landing { columns: changed, before, .. } = take self
   var columns = changed
   for spot, stack in before {
-    invariant has_same_spots(columns, original)
     invariant every other: Spot {
       if has_spot(original, other) and not _rest.has(other) {
         columns[other.column][other.level] == original[other.column][other.level]

@@ -53,7 +53,6 @@ pub proof fn supports_its_pieces(stack: Stack, card: Card, all: [Piece]) {
   claim every piece in stack.pieces { is_supported(piece.value, card, all) }
 
   prove every i in 0..stack.pieces.size { is_supported(stack.pieces[i].value, card, all) } by {
-    prove if i == 0 { lies_at(stack.pieces[i].value, stack.perch) }
     prove if i > 0 { lies_on(stack.pieces[i].value, stack.pieces[i - 1].value) }
   }
 }

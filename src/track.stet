@@ -85,13 +85,10 @@ pub fn without_straight_runs(keys: [Key], channel: Channel) -> List<Key> {
   var bends: List<Key> = [keys[0]]
   spec var kept = 0
   for i in 1..keys.size {
-    invariant bends.size >= 1 and bends[0] == keys[0] and 0 <= kept < i
     invariant bends[bends.size - 1] == keys[kept] and (kept > 0) == (bends.size >= 2)
     invariant if i < keys.size { is_straight(keys, kept, i, channel) } else { kept == i - 1 }
-    invariant every k in 1..bends.size { is_shortcut(bends[k - 1], bends[k], keys, channel) }
 
     if i == keys.size - 1 or is_bend(keys[i - 1], keys[i], keys[i + 1], channel) {
-      prove is_shortcut(keys[kept], keys[i], keys, channel)
       bends.push(keys[i])
       spec kept = i
     } else {

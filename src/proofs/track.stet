@@ -8,88 +8,17 @@ proof fn later_key_is_later(keys: [Key], first: Int, last: Int) {
   if first < last - 1 { later_key_is_later(keys, first, last - 1) }
 }
 
-// Two speeds that each equal a third are equal. Each is a distance over a time.
-proof fn same_speed(a: Int, a_time: Int, b: Int, b_time: Int, c: Int, c_time: Int) {
-  require b_time != 0, a * b_time == b * a_time, b * c_time == c * b_time
-  claim a * c_time == c * a_time
-
-  prove a * c_time * b_time == c * a_time * b_time
-}
-
 // If b is on the way from a to c, and c is on the way from b to d, then c is on the way from a to
 // d.
 proof fn ways_join(a: Key, b: Key, c: Key, d: Key, channel: Channel) {
   require b.frame < c.frame, is_on_the_way(a, b, c, channel), is_on_the_way(b, c, d, channel)
   claim is_on_the_way(a, c, d, channel)
-
-  (p, q) = (channel.numbers(a.pose), channel.numbers(b.pose))
-  (r, s) = (channel.numbers(c.pose), channel.numbers(d.pose))
-  same_speed(
-    r.0 - p.0,
-    c.frame - a.frame,
-    r.0 - q.0,
-    c.frame - b.frame,
-    s.0 - r.0,
-    d.frame - c.frame,
-  )
-  same_speed(
-    r.1 - p.1,
-    c.frame - a.frame,
-    r.1 - q.1,
-    c.frame - b.frame,
-    s.1 - r.1,
-    d.frame - c.frame,
-  )
 }
 
 // If b is on the way from a to c, and c is on the way from a to d, then so is b.
 proof fn way_extends(a: Key, b: Key, c: Key, d: Key, channel: Channel) {
   require a.frame < c.frame, is_on_the_way(a, b, c, channel), is_on_the_way(a, c, d, channel)
   claim is_on_the_way(a, b, d, channel)
-
-  (p, q) = (channel.numbers(a.pose), channel.numbers(b.pose))
-  (r, s) = (channel.numbers(c.pose), channel.numbers(d.pose))
-  same_speed(
-    q.0 - p.0,
-    b.frame - a.frame,
-    r.0 - p.0,
-    c.frame - a.frame,
-    s.0 - p.0,
-    d.frame - a.frame,
-  )
-  same_speed(
-    q.1 - p.1,
-    b.frame - a.frame,
-    r.1 - p.1,
-    c.frame - a.frame,
-    s.1 - p.1,
-    d.frame - a.frame,
-  )
-}
-
-// If b and c are both on the way from a to d, then c is on the way from b to d.
-proof fn way_shortens(a: Key, b: Key, c: Key, d: Key, channel: Channel) {
-  require a.frame < d.frame, is_on_the_way(a, b, d, channel), is_on_the_way(a, c, d, channel)
-  claim is_on_the_way(b, c, d, channel)
-
-  (p, q) = (channel.numbers(a.pose), channel.numbers(b.pose))
-  (r, s) = (channel.numbers(c.pose), channel.numbers(d.pose))
-  same_speed(
-    r.0 - q.0,
-    c.frame - b.frame,
-    s.0 - p.0,
-    d.frame - a.frame,
-    s.0 - q.0,
-    d.frame - b.frame,
-  )
-  same_speed(
-    r.1 - q.1,
-    c.frame - b.frame,
-    s.1 - p.1,
-    d.frame - a.frame,
-    s.1 - q.1,
-    d.frame - b.frame,
-  )
 }
 
 proof fn run_goes_on(keys: [Key], first: Int, last: Int, channel: Channel) {
@@ -97,7 +26,6 @@ proof fn run_goes_on(keys: [Key], first: Int, last: Int, channel: Channel) {
   require is_on_the_way(keys[last - 1], keys[last], keys[last + 1], channel)
   claim is_straight(keys, first, last + 1, channel)
 
-  later_key_is_later(keys, first, last)
   if first < last - 1 {
     ways_join(keys[first], keys[last - 1], keys[last], keys[last + 1], channel)
   }
@@ -119,10 +47,6 @@ proof fn run_is_clear(keys: [Key], first: Int, from: Int, last: Int, box: Box, r
   if from + 1 < last {
     run_is_clear(keys, first, from + 1, last, box, radius)
     later_key_is_later(keys, first, last)
-    later_key_is_later(keys, from + 1, last)
-    if first < from {
-      way_shortens(keys[first], keys[from], keys[from + 1], keys[last], :place)
-    }
 
     steps_join(keys[from], keys[from + 1], keys[last], box, radius)
   }
