@@ -22,8 +22,10 @@ pub data Perch { x: Coordinate, floor: Coordinate, surface: Surface }
 // Whether (x, y) is on an edge of the shape that's level enough, with the shape just below it. So
 // it isn't on a side or an underside.
 pub spec fn is_top(sides: [Edge], x: Int, y: Int) -> Bool {
-  is_solid_under(sides, x, y)
-    and any edge in sides { passes_through(edge, x, y) and is_level_enough(edge) }
+  is_solid_under(sides, x, y) and any edge in sides {
+    (run, fall) = (edge.right.x - edge.left.x, edge.right.y - edge.left.y)
+    passes_through(edge, x, y) and -8 * run <= 10 * fall <= 8 * run
+  }
 }
 
 pub spec fn is_on(outlines: [Outline], x: Int, y: Int) -> Bool {
