@@ -21,14 +21,14 @@
   command says how many on standard error, and still succeeds.
 - Pieces come in over the top, and at a side where the wind blows inward.
 - The scenery is flat. Pieces pass in front of sides, undersides and tops steeper than about 39°,
-  and may miss a top that's under 7 pixels wide or a tenth of a pixel thick.
-  The ground is in front of everything.
+  and may miss a top that's under 7 pixels wide or a tenth of a pixel thick. The ground is in front
+  of everything.
 - Three in ten releases can be caught by a branch. A piece that has been shed always can.
 - A pile is too steep where it drops more than 6.6 pixels in 7, or is that deep at a ledge's end. On
   a branch it's also too steep when it's over 11.6 pixels deep, and then sheds over the front.
-- Tops within 6 pixels of each other, 7 pixels apart, are one surface. A higher ledge or branch never
-  holds a pile back: the pile grows up in front of it. A ledge's end that a pile from below has buried
-  is measured from that pile.
+- Tops that are 7 pixels apart, and within 6 of each other's height, are one surface. A higher ledge
+  or branch never holds a pile back: the pile grows up in front of it. A ledge's end that a pile
+  from below has buried is measured from that pile.
 - Nothing slides off the side of the card. A pile is taken to go on beyond it.
 - A piece that's sliding counts as falling. So does one that slows down, for up to half a second,
   to land on a stack that's still changing.

@@ -47,22 +47,59 @@ a browser. 60,000 on the winter card took 20 s and 900 MB of memory. 300,000 too
 
 ## What's proved, and what isn't
 
-Proved, for every card:
-- No piece's disc enters its protected box, at a keyframe or at any instant between two, whether
-  it's falling, resting, sliding or shed.
-- A piece starts out of sight, keeps still while it rests, and is only gone when it's out of sight.
+The proofs hold for every card, in a run that finishes. That every flight and avalanche ends is only
+tested.
+
+**The greeting.** Proved:
+- The box that the pieces keep out of is the one in the card's JSON, and the backdrop is given the
+  same box.
+- No piece's disc enters it, at a keyframe or at any instant between two, whether the piece is
+  falling, resting, sliding or shed.
+- The keyframes that are written, with straight runs left out, pass through all of the piece's own
+  at the right frames, and keep out of the box at every instant too.
+
+That stops at the numbers. It's only tested that they're turned into the right SVG text, that each
+drawing fits in its disc, that the still picture is the film's last, and that the lettering lies in
+the box. A card is proved to be refused if its ground reaches into the box, or an outline is found
+to. Finding that is only tested, against a plain model.
+
+**The counts.** Proved:
+- Each piece of the mix is in the film exactly once, or else was held back, and there are no others.
+- A piece starts out of sight, moves while it's falling, keeps still while it rests, and is only
+  gone when it's out of sight.
 - At every frame, the counts of falling, resting and gone pieces are those that the keyframes give,
   and they add up to the number released.
-- In each stack of resting pieces, the lowest lies at the stack's floor, and every other lies on the
-  one below, which got there no later. Only the top one can leave.
 
-Checked on every run: each piece of the mix ends up resting, gone or held back, and all were kept
-out of the same box.
+It's only tested that each kind gets its share of the mix, that pieces aren't held back needlessly,
+that the SVG draws each one once, and that `--counts` prints the right table.
 
-Only tested:
-- That the SVG plays those keyframes, that each drawing fits in its disc, and that the box is the
-  one the card gave. test/audit.py reads finished SVGs, and checks the box, the supports and the
-  counts in them.
-- That a stack's floor is on a ledge, a branch or the ground, and that scenery in the box is refused.
-- That piles shed until none is too steep, and that a rejected release leaves them as they were.
-- How the pieces move, that the text fits, and that a seed repeats.
+**Resting.** Proved:
+- Each stack's floor is the ground, or a top of one of the card's ledges or branches: within 0.05
+  pixels of an edge that's level enough, with the shape just below it. So it's never a side or an
+  underside.
+- The lowest piece of a stack lies on that floor, and every other lies on the one below, which got
+  there no later. Each is within 3 pixels of the stack's middle. Only the top one can leave.
+- In the film's last picture, each piece that isn't gone lies on such a floor, or on another of the
+  film's pieces.
+
+The compiler lets only a stack start or end a rest. It's only tested that no other shape covers a
+floor, that no top is overlooked, and that a piece is large enough to touch what it lies on.
+
+**Shedding.** Proved:
+- Once a landing's avalanche has played out, no pile is too steep, as NOTES.md defines that: on a
+  level or sloping ledge, at its end, on a branch or on the ground. It may be during the avalanche.
+- A landing that's refused, at any point of its avalanche, leaves the piles exactly as they were.
+
+Refusing every landing would keep both, so tests show that pieces do land, slide and spill.
+
+**The same picture each time.** The compiler checks that making it uses no clock, no outside random
+numbers and no other input than the card. That a seed repeats is tested too.
+
+**Checked on every run,** with a panic if it fails: all of a film's pieces were kept out of the
+film's own box, none is left in the air, no drawing is stretched, each step of a flight moves, and a
+shed piece's way down is still clear.
+
+How the pieces move is only tested. test/audit.py reads finished SVGs as a viewer would, for the
+example cards and 29 random ones. It checks the box, the still picture, the lettering, the scenery,
+the support of every rest, the steepness of the finished piles and the counts. It also spoils an SVG
+in 19 ways, and has to notice each.
