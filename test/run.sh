@@ -26,6 +26,11 @@ expect_text autumn.svg 'Warm wishes'
 expect_exit 0 "$PROGRAM" - < "$cards/autumn.json"
 cmp autumn.svg out
 
+# The output never replaces the card that it's made from.
+cp "$cards/autumn.json" card.json
+expect_exit 2 "$PROGRAM" - -o card.json < card.json
+cmp card.json "$cards/autumn.json"
+
 expect_exit 2 "$PROGRAM" missing
 expect_text err 'no such file or folder'
 
