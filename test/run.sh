@@ -26,10 +26,24 @@ expect_text autumn.svg 'Warm wishes'
 expect_exit 0 "$PROGRAM" - < "$cards/autumn.json"
 cmp autumn.svg out
 
-# The output never replaces the card that it's made from.
+# The output never replaces the card that it's made from, however each of them is named.
 cp "$cards/autumn.json" card.json
-expect_exit 2 "$PROGRAM" - -o card.json < card.json
-cmp card.json "$cards/autumn.json"
+ln -s card.json soft.json
+ln card.json hard.json
+for input in card.json soft.json hard.json /dev/stdin -; do
+  for output in card.json "$PWD/card.json" soft.json hard.json; do
+    expect_exit 2 "$PROGRAM" "$input" -o "$output" < card.json
+    cmp "$output" "$cards/autumn.json"
+  done
+
+  # Any other file is replaced.
+  cp card.json other
+  expect_exit 0 "$PROGRAM" "$input" -o other < card.json
+  cmp other autumn.svg
+done
+
+cat card.json | expect_exit 0 "$PROGRAM" - -o /dev/stdout
+cmp out autumn.svg
 
 expect_exit 2 "$PROGRAM" missing
 expect_text err 'no such file or folder'
