@@ -33,16 +33,20 @@ claim before backdrop.document(drawn, _) {
   last card.parse returned given and drawn.greeting == given.greeting
 }
 
+// Returns the card's description, and the file that held it, unless it came down a pipe.
+fn read_source(path: Path?) -> (List<u8>, io.Stat?) {
+  if path is some(named) { return (io.reader(named).read_all(), io.stat(named)) }
+  redirected = io.open_stdin() else return (io.read_stdin(), none)
+  (redirected.read_all(), redirected.stat())
+}
+
 fn read_card(options: Options) -> Card {
-  if options.card.path() is some(from) and options.out is some(to) {
-    is_same = io.is_same_file(from, to.path()) catch e { fail Failure.bad_input("{e}") }
-    if is_same {
+  (source, origin) = read_source(options.card.path()) catch e { fail Failure.bad_input("{e}") }
+  if origin is some(from) and options.out is some(out) {
+    replaced = io.stat(out.path()) catch e { fail Failure.bad_input("{e}") }
+    if replaced is some(to) and from.is_same_file(to) {
       fail Failure.bad_input("the output would overwrite the card's description")
     }
-  }
-
-  source = io.reader_or_stdin(options.card.path()).read_all() catch e {
-    fail Failure.bad_input("{e}")
   }
 
   card.parse(source) catch e { fail Failure.bad_input("{options.card.text()}: {e.message}") }
