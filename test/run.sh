@@ -45,6 +45,10 @@ done
 cat card.json | expect_exit 0 "$PROGRAM" - -o /dev/stdout
 cmp out autumn.svg
 
+# An output that can't be written isn't a mistake in the card.
+ln -s loop loop
+expect_exit 3 "$PROGRAM" card.json -o loop
+
 expect_exit 2 "$PROGRAM" missing
 expect_text err 'no such file or folder'
 
