@@ -47,7 +47,12 @@ cmp out autumn.svg
 
 # An output that can't be written isn't a mistake in the card.
 ln -s loop loop
-expect_exit 3 "$PROGRAM" card.json -o loop
+for input in card.json -; do
+  for output in "$(printf %0300d 0)" loop loop/out nowhere/out card.json/out . /dev/full; do
+    expect_exit 3 "$PROGRAM" "$input" -o "$output" < card.json
+    expect_text err "couldn't write the output"
+  done
+done
 
 expect_exit 2 "$PROGRAM" missing
 expect_text err 'no such file or folder'
