@@ -21,7 +21,7 @@ data Options {
 
 Options is cli.Cli { card as "CARD", out as "-o --out FILE" }
 
-// The ways that a run can fail. Each one holds the message for the user.
+// The ways that a run can fail. Each one holds the reason, for the user.
 type Failure = bad_input(Text) | write_failed(Text)
 
 // The pieces are kept out of the box of the card that was read, and the greeting is drawn in it.
@@ -43,7 +43,7 @@ fn read_source(path: Path?) -> (List<u8>, io.Stat?) {
 fn read_card(options: Options) -> Card {
   (source, origin) = read_source(options.card.path()) catch e { fail Failure.bad_input("{e}") }
   if origin is some(from) and options.out is some(out) {
-    replaced = io.stat(out.path()) catch e { fail Failure.bad_input("{e}") }
+    replaced = io.stat(out.path()) catch e { fail Failure.write_failed("{e}") }
     if replaced is some(to) and from.is_same_file(to) {
       fail Failure.bad_input("the output would overwrite the card's description")
     }
@@ -70,7 +70,7 @@ fn run(options: Options) {
   if options.seed is some(seed) { wanted.seed = seed }
   (output, held_back) = make(wanted, options.counts)
   io.save_or_print(options.out?.path(), add => add(output)) catch e {
-    fail Failure.write_failed("couldn't write the output: {e}")
+    fail Failure.write_failed("{e}")
   }
 
   if held_back > 0 {
@@ -88,7 +88,7 @@ fn main() -> u8 {
   run(options) catch failure {
     return match failure {
       :bad_input(message) => report_error(2, message)
-      :write_failed(message) => report_error(3, message)
+      :write_failed(reason) => report_error(3, "couldn't write the output: {reason}")
     }
   }
 
