@@ -54,3 +54,9 @@ test "every line fits in the box" (message: Text, width: u16, height: u16) {
 test "a blank message has no lines" {
   expect lay_out(each("", " \n "), Box { left: 0, top: 0, right: 90, bottom: 90 }).is_empty()
 }
+
+test "an emoji or a run of spaces takes the room that a viewer gives it" {
+  family = "👨\u{200D}👩\u{200D}👧\u{200D}👦"
+  expect width_in_ems(each(family, "❤\u{FE0F}", "👋🏽")) == width_in_ems("🍂")
+  expect width_in_ems("Love,      Ann") == width_in_ems("Love, Ann")
+}
