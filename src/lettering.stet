@@ -28,15 +28,17 @@ pub fn lay_out(message: Str, box: Box) -> List<Line> {
   lines
 }
 
+// A viewer draws a run of spaces as one, and an emoji of several characters as one.
 fn width_in_ems(text: Str) -> F64 {
+  drawn = text.words().list().join(" ")
   var width = 0.0
-  for c in text.chars {
-    width += match c {
+  for letter in unicode.graphemes(drawn) {
+    width += match letter[0] {
       ' ' | 'i' | 'j' | 'l' | 'f' | 't' | 'I' | '.' | ',' | '\'' | '!' => 0.3
       'm' | 'w' => 0.74
       'M' | 'W' => 0.9
       'A'..='Z' => 0.68
-      else => 0.5 * F64(unicode.char_width(c))
+      else => 0.5 * F64(unicode.display_width(letter))
     }
   }
 
