@@ -24,6 +24,18 @@ test "the card has its scenery and its escaped greeting" with scenarios {
   })
 }
 
+test "the largest lettering has a font size that Chromium will draw" with scenarios {
+  poster = """
+    \{"width": 10000, "height": 10000, "ground": 0, "mix": \{\},
+     "greeting": \{"text": "I", "x": 0, "y": 0, "width": 10000, "height": 10000\}\}
+    """
+  with_tool(() => {
+    image = run_command("-", input: poster).stdout
+    (_, some(rest)) = image.cut_text(`font-size="`) else panic("there's no lettering")
+    expect rest.cut('"').0.to_float() is some(size) and size <= 10_000.0
+  })
+}
+
 test "a file, standard input and --out all give the same card" with scenarios {
   with_tool(() => {
     image = run_command("card").stdout
