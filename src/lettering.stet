@@ -2,9 +2,12 @@
 import unicode
 import ./geometry { Box }
 
+// Chromium draws no font larger than this, and would squash the line.
+pub type FontSize = F64 where it <= 10_000.0
+
 // `x` is the line's middle and `y` its baseline. The viewer's font isn't known, so `length` is an
 // estimate that the viewer is told to stretch or squeeze the line to.
-pub data Line { text: Str, x: F64, y: F64, size: F64, length: F64 }
+pub data Line { text: Str, x: F64, y: F64, size: FontSize, length: F64 }
 
 const line_spacing = 1.25
 const filled_share = 0.92
