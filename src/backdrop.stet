@@ -32,7 +32,7 @@ pub fn document(card: Card, pieces: Html) -> Text {
     <g id="ledges" fill="{colors.ledge}">{polygons(card.ledges)}</g>
     <rect id="ground" y="{card.ground}" width="{width}" height="{height - card.ground}" fill="{colors.ground}"/>
     {pieces}
-    <g id="greeting" fill="{colors.ink}" font-family="Georgia, 'Liberation Serif', serif" font-style="italic" text-anchor="middle">{message(card)}</g>
+    <g id="greeting" transform="scale({pixel})" fill="{colors.ink}" font-family="Georgia, 'Liberation Serif', serif" font-style="italic" text-anchor="middle">{message(card)}</g>
     </svg>
     </svg>
 
@@ -54,7 +54,7 @@ fn message(card: Card) -> Html {
   var drawn = List<Html>()
   for line in lettering.lay_out(card.message, card.greeting) {
     drawn.push("""
-      <text x="{line.x.to_fixed(1)}" y="{line.y.to_fixed(1)}" font-size="{line.size.to_fixed(1)}" textLength="{line.length.to_fixed(1)}" lengthAdjust="spacingAndGlyphs">{line.text}</text>
+      <text x="{line.x.to_fixed(2)}" y="{line.y.to_fixed(2)}" font-size="{line.size.to_fixed(2)}" textLength="{line.length.to_fixed(2)}" lengthAdjust="spacingAndGlyphs">{line.text}</text>
       """)
   }
 

@@ -1,6 +1,6 @@
-// Fits the message into its box.
+// Fits the message into its box. Lines are in pixels and not tenths, to keep fonts small.
 import unicode
-import ./geometry { Box }
+import ./geometry { Box, pixel }
 
 // Chromium draws no font larger than this, and would squash the line.
 pub type FontSize = F64 where it <= 10_000.0
@@ -18,10 +18,10 @@ pub fn lay_out(message: Str, box: Box) -> List<Line> {
   if widest == 0.0 { return [] }
 
   height_in_ems = F64(texts.size) * line_spacing
-  size = filled_share
-    * min(F64(box.right - box.left) / widest, F64(box.bottom - box.top) / height_in_ems)
-  x = F64(box.left + box.right) / 2.0
-  top = (F64(box.top + box.bottom) - size * height_in_ems) / 2.0
+  (width, height) = (in_pixels(box.right - box.left), in_pixels(box.bottom - box.top))
+  size = filled_share * min(width / widest, height / height_in_ems)
+  x = in_pixels(box.left) + width / 2.0
+  top = in_pixels(box.top) + (height - size * height_in_ems) / 2.0
   var lines = List<Line>()
   for index, text in texts {
     y = top + size * (F64(index) * line_spacing + 0.93)
@@ -30,6 +30,8 @@ pub fn lay_out(message: Str, box: Box) -> List<Line> {
 
   lines
 }
+
+fn in_pixels(tenths: Int) -> F64 { F64(tenths) / F64(pixel) }
 
 // A viewer draws a run of spaces as one, and an emoji of several characters as one.
 fn width_in_ems(text: Str) -> F64 {
@@ -51,8 +53,8 @@ fn width_in_ems(text: Str) -> F64 {
 test "every line fits in the box" (message: Text, width: u16, height: u16) {
   box = Box { left: 0, top: 0, right: 1 + Int(width), bottom: 1 + Int(height) }
   for line in lay_out(message, box) {
-    expect line.length <= F64(box.right)
-    expect line.y - 0.9 * line.size >= 0.0 and line.y + 0.3 * line.size <= F64(box.bottom)
+    expect line.length <= F64(box.right) / 10.0
+    expect line.y - 0.9 * line.size >= 0.0 and line.y + 0.3 * line.size <= F64(box.bottom) / 10.0
   }
 }
 

@@ -176,7 +176,8 @@ def check_backdrop(card, root, named):
     layers = [layer.get("id") for layer in window if layer.tag != SVG + "defs"]
     assert layers == [None, "branches", "ledges", "ground", "pieces", "greeting"]
     in_pieces = {element for group in named["pieces"] for element in group.iter()}
-    assert all("transform" not in element.attrib for element in set(root.iter()) - in_pieces), "is shifted"
+    for element in set(root.iter()) - in_pieces:
+        assert element.get("transform") == ("scale(10)" if element is named["greeting"] else None), "is shifted"
     assert [float(named["ground"].get(key, 0)) for key in ("x", "y", "width", "height")] \
         == [0, height - depth, width, depth]
     for field in "branches", "ledges":
@@ -192,7 +193,7 @@ def check_lettering(card, group, box):
     clear_from, widest = top, 0
     for line in group:
         assert set(line.attrib) == {"x", "y", "font-size", "textLength", "lengthAdjust"}
-        x, y, size, length = (float(line.get(key)) for key in ("x", "y", "font-size", "textLength"))
+        x, y, size, length = (10 * float(line.get(key)) for key in ("x", "y", "font-size", "textLength"))
         assert x == (left + right) / 2 and length <= right - left, "lettering is out of place"
         assert clear_from <= y - 0.9 * size and y + 0.3 * size <= bottom, "lettering is out of place"
         clear_from, widest = y + 0.3 * size, max(widest, length)
@@ -337,11 +338,11 @@ def check_the_audit():
         ("still picture", r"rotate\((.*?)\)", r"rotate(\1 900 900)"),
         ("is stretched", r'(type="scale" values=")1', r"\g<1>3"),
         ("is shifted", r"id='pieces'", "id='pieces' transform='translate(90 0)'"),
-        ("is shifted", r'id="greeting"', 'id="greeting" transform="translate(90 0)"'),
+        ("is shifted", r'scale\(10\)', "translate(90 0) scale(10)"),
         ("scenery differs", r"700,1000", "700,990"),
-        ("lettering is out of place", r'<text x="[\d.]+"', '<text x="1500"'),
-        ("lettering is out of place", r'(<text x="[\d.]+") y="[\d.]+"', r'\1 y="390"'),
-        ("lettering is small", r'font-size=".*?" textLength=".*?"', 'font-size="9" textLength="9"'),
+        ("lettering is out of place", r'<text x="[\d.]+"', '<text x="150"'),
+        ("lettering is out of place", r'(<text x="[\d.]+") y="[\d.]+"', r'\1 y="39"'),
+        ("lettering is small", r'font-size=".*?" textLength=".*?"', 'font-size=".9" textLength=".9"'),
     ]:
         expect_fault(complaint, card, re.sub(pattern, replacement, svg, count=1))
 
