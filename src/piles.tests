@@ -132,6 +132,14 @@ test "a pile on a sloping ledge is no steeper than one on the level" {
   expect bench.piles.pieces().size > 0 and bench.piles.pieces().size + bench.shed.size == 60
 }
 
+test "a piece that's blown into a sloping ledge meets it" {
+  bench = Bench(scene_with(`"ledges": [[[70, 130], [140, 74], [140, 130]]]`))
+  var piece = bench.release(:leaf, 83, 0)
+  expect piece.fly_to(1, Pose { at: Point { x: 830, y: 1170 } })
+  expect bench.piles.in_the_way(piece, Point { x: 990, y: 1220 }, :in_the_open)
+    is some(Spot { level: 0, .. })
+}
+
 test "a piece doesn't wait in mid-air for the one that it will lie on" {
   var bench = Bench()
   bench.drop(:flake, 25)
