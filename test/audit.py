@@ -116,6 +116,8 @@ class Piece:
         points = pairs(group[0].get("values"))
         self.steps = list(zip(frames, frames[1:], points, points[1:]))
         self.released = next(start for start, _, a, b in self.steps if a != b)
+        stop = next(start for start, _, a, b in self.steps if a == b and start > self.released)
+        self.first_flight = [point for frame, point in zip(frames, points) if frame <= stop]
 
     def rest(self, start, end, at):
         column = int(at[0] // COLUMN)
@@ -158,6 +160,7 @@ def audit(card, svg):
 
     floors = [floors_at(card, middle(column)) for column in range(card["width"] * 10 // COLUMN)]
     check_support(floors, rests)
+    check_catching(card, floors, pieces)
     check_steepness(floors, rests)
     check_counts(card, pieces, rests, exits)
     return sum(rest.end != math.inf for rest in rests)
@@ -240,6 +243,29 @@ def check_support(floors, rests):
                        for under in by_upper_side[rest.column, rest.underside])), f"floats: {rest}"
 
 
+def check_catching(card, floors, pieces):
+    """A new piece that comes down on a ledge's top stops there. It may just miss the top's ends."""
+    tops = [sorted(edge) for outline in outlines(card, "ledges") for edge in edges(outline)]
+    for (left, left_y), (right, right_y) in tops:
+        if left == right:
+            continue
+
+        def height(x):
+            return left_y + (x - left) * (right_y - left_y) / (right - left)
+
+        lined = {column for column, found in enumerate(floors) for floor, field in found.items()
+                 if field == "ledges" and abs(floor - height(middle(column))) <= 1}
+        inner = {column for column in lined if {column - 1, column + 1} <= lined}
+        for piece in pieces if inner else []:
+            for (ax, ay), (bx, by) in zip(piece.first_flight, piece.first_flight[1:]):
+                over, under = height(ax) - ay, by - height(bx)
+                if over >= 0 and under > 0:
+                    x = ax + (bx - ax) * over / (over + under)
+                    if left <= x <= right and x // COLUMN in inner:
+                        assert piece.first_flight[-1][1] <= height(x) + LARGEST_STEP, \
+                            f"falls through a ledge at x = {x:.0f}"
+
+
 def finished_stacks(floors, rests):
     """For each column, maps each floor to the highest and the lowest y that its stack's top can be.
     They differ only if one stack has grown up past another, and the SVG can't say whose a piece is."""
@@ -314,6 +340,20 @@ def random_card(rng):
     }
 
 
+def roofed_card(rng):
+    """A zigzag roof of any pitch that can hold a piece, in any wind."""
+    ridge = [[x, 120 + i % 2 * rng.uniform(-40, 40)] for i, x in enumerate(range(20, 321, 50))]
+    return {
+        "width": 340, "height": 260, "ground": 10,
+        "greeting": {"text": "Joy", "x": 0, "y": 240, "width": 20, "height": 10},
+        "ledges": [ridge + [[x, y + 3] for x, y in reversed(ridge)]],
+        "branches": [],
+        "mix": {"seeds": 50, "leaves": 50, "flakes": 50},
+        "wind": {"breeze": rng.choice([-300, -60, 0, 60, 300]), "gusts": rng.choice([0, 70, 1000])},
+        "seed": rng.getrandbits(40),
+    }
+
+
 def expect_fault(complaint, card, svg):
     try:
         audit(card, svg)
@@ -363,6 +403,7 @@ def check_the_audit():
     expect_fault("floats", card, with_flakes((390, 1400)))  # on the post's side
     expect_fault("floats", card, with_flakes((720, 987)))  # past the ledge's end
     expect_fault("floats", card, with_flakes((105, 987), (105, 960)))  # a hair above another
+    expect_fault("falls through", card, with_flakes((175, 1787)))
     expect_fault("share a seat", card, with_flakes((105, 987), (110, 987)))
     expect_fault("too steep", card, with_flakes((1000, 1787), (1000, 1761), (1000, 1735)))
     expect_fault("too steep", card, with_flakes((600, 987), (670, 987), (670, 961), (670, 935)))  # at the end
@@ -379,4 +420,9 @@ for example in examples:
 for seed in [*range(25), 315, 509, 596, 897]:
     print("random card", seed)
     card = random_card(random.Random(seed))
+    audit(card, run(card))
+
+for seed in range(12):
+    print("roofed card", seed)
+    card = roofed_card(random.Random(seed))
     audit(card, run(card))
