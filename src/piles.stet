@@ -137,19 +137,36 @@ fn Lane.meets(self, stack: Stack) -> Bool {
   }
 }
 
-// Returns the stack that a piece would come down on, if its next step were to `to`.
+// Returns the first stack that a piece would come down on, if its next step were to `to`. In a wind
+// a step crosses several columns, and can go into a slope in any of them.
 pub fn Piles.in_the_way(self, piece: Piece, to: Point, lane: Lane) -> Spot? {
-  // A piece that's partly out of the picture meets the column at the edge.
-  column = (to.x / column_width).clamp(0, @columns.size - 1)
   from = piece.latest().pose.at
-  level = try @columns[column].find_where(stack => {
-    from.y <= stack.perch.floor + largest_step
-      and to.y + piece.look.kind.half_thickness >= stack.top()
-      and lane.meets(stack)
-  })
+  last = @column_at(to.x)
+  var column = @column_at(from.x), y_in = from.y
+  loop {
+    next = column + (last - column).sign()
+    y_out = if column == last {
+      to.y
+    } else {
+      border = max(column, next) * column_width
+      from.y + (to.y - from.y) * (border - from.x) / (to.x - from.x)
+    }
 
-  Spot { column, level }
+    met = @columns[column].find_where(stack => {
+      y_in <= stack.perch.floor + largest_step
+        and y_out + piece.look.kind.half_thickness >= stack.top()
+        and lane.meets(stack)
+    })
+
+    if met is some(level) { return Spot { column, level } }
+    if column == last { return none }
+    column = next
+    y_in = y_out
+  }
 }
+
+// A piece that's partly out of the picture meets the column at the edge.
+fn Piles.column_at(self, x: Int) -> Int { (x / column_width).clamp(0, @columns.size - 1) }
 
 // Lands a piece whose next step, to `pose` in `frame`, has met this stack, and plays out any
 // avalanche that follows. `launch` is shown each piece that goes over an edge, and says whether it
