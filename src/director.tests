@@ -79,6 +79,16 @@ test "a thin ledge shelters what's under it" {
   })
 }
 
+test "a ledge with a branch lying on it, or a trunk behind it, still shelters what's under it" {
+  trunk: Outline =
+    [(200, -100), (900, -100), (900, 900), (200, 900)].map(((x, y)) => Point { x, y })
+  branches: List<Outline> = [each(slab(20, 46, 280), trunk)]
+  scene = Card { ..plain_card(), ledges: [slab(-10, 50, 340)], branches, weather: still_air }
+  expect direct(scene).film.pieces.all(piece => {
+    piece.latest().phase is :gone or piece.latest().pose.at.y < 50 * pixel
+  })
+}
+
 // Whether the piece rested above the greeting, and later got below it.
 fn was_shed_past_the_greeting(piece: Piece) -> Bool {
   piece.keys.any(key => key.phase is :resting and key.pose.at.y < 110 * pixel)
