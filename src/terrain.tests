@@ -39,6 +39,23 @@ test "nor is the seam between two shapes that share a sloping edge" {
   expect floors("\"ledges\": [{upper}, {lower}]") == [(40, :ledge), (180, :ground)]
 }
 
+type Corner = Int where 0 <= it <= 20
+type Triangle = [(Corner, Corner); 3]
+
+fn as_json(triangles: [Triangle]) -> Text {
+  shapes = triangles.map(corners => corners.map(((x, y)) => "[{4 * x - 30}, {2 * y + 20}]"))
+  "[{shapes.map(corners => "[{corners.join(", ")}]").join(", ")}]"
+}
+
+test "branches make no difference to where ledges catch" (
+  ledges: [Triangle; 3],
+  branches: [Triangle; 3],
+) {
+  alone = "\"ledges\": {as_json(ledges)}"
+  together = floors("{alone}, \"branches\": {as_json(branches)}")
+  expect together.filter(((_, surface)) => surface is not :branch) == floors(alone)
+}
+
 test "a top may slope by 4 in 5, either way, and no more" {
   expect floors(`"ledges": [[[0, 50], [50, 90], [0, 90]]]`)[0] == (58, :ledge)
   expect floors(`"ledges": [[[0, 90], [50, 50], [50, 90]]]`)[0] == (81, :ledge)

@@ -211,19 +211,20 @@ def is_inside(outline, x, y):
 
 def floors_at(card, x):
     """Maps each y that a piece may lie on to what's there: the ground, or an edge that isn't steep,
-    with its own shape just below it and open air just above. Heights are rounded to whole units, so
-    a sliver or a gap that's thinner than one may not count."""
+    with its own shape just below it and nothing just above, but for a branch behind a ledge. Heights
+    are rounded to whole units, so a sliver or a gap that's thinner than one may not count."""
     ground = 10 * (card["height"] - card["ground"])
     shapes = [(field, outline) for field in ("ledges", "branches") for outline in outlines(card, field)]
     x += Fraction(1, 10**12)  # That misses every corner.
     half = Fraction(1, 2) - Fraction(1, 10**6)
     found = {ground: "ground"}
     for field, outline in shapes:
+        hiding = [other for kind, other in shapes if kind in ("ledges", field)]
         for (ax, ay), (bx, by) in edges(outline):
             if min(ax, bx) < x < max(ax, bx) and 5 * abs(by - ay) <= 4 * abs(bx - ax):
                 y = ay + (x - ax) * (by - ay) / (bx - ax)
                 floor = math.floor(y + 1 - half)
-                over, under = ([other for _, other in shapes if is_inside(other, x, level)]
+                over, under = ([other for other in hiding if is_inside(other, x, level)]
                                for level in (floor - 1 + half, floor + half))
 
                 # If two shapes start at the same height, the first one counts.
