@@ -22,7 +22,8 @@
 - Pieces come in over the top, and at a side where the wind blows inward.
 - The scenery is flat. Pieces pass in front of sides, undersides and tops steeper than about 39°,
   and may miss a top that's under 7 pixels wide or a tenth of a pixel thick. The ground is in front
-  of everything.
+  of the other scenery, and ledges are in front of branches, so a branch never hides a ledge's top.
+- A piece may just miss the last few pixels at the end of a top.
 - Three in ten releases can be caught by a branch. A piece that has been shed always can.
 - A pile is too steep where it drops more than 6.6 pixels in 7, or is that deep at a ledge's end. On
   a branch it's also too steep when it's over 11.6 pixels deep, and then sheds over the front.

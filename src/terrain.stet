@@ -61,13 +61,16 @@ fn perches_at(card: Card, x: Coordinate) -> List<Perch> {
 
   var solids = solids_at(card.ledges, :ledge, x) + solids_at(card.branches, :branch, x)
   solids.sort_by_int(solid => solid.top)
-  var found = List<Perch>(), covered_to = 0
+  var found = List<Perch>(), covered_to = 0, ledges_to = 0
   for solid in solids {
-    if solid.is_level and covered_to < solid.top < card.ground {
+    // Ledges are in front of branches, so only another ledge can hide a ledge's top.
+    hidden_to = if solid.surface is :ledge { ledges_to } else { covered_to }
+    if solid.is_level and hidden_to < solid.top < card.ground {
       found.push(Perch { x, floor: solid.top, surface: solid.surface })
     }
 
     covered_to = max(covered_to, solid.bottom)
+    if solid.surface is :ledge { ledges_to = max(ledges_to, solid.bottom) }
   }
 
   found.push(Perch { x, floor: card.ground, surface: :ground })
