@@ -140,6 +140,19 @@ test "a piece that's blown into a sloping ledge meets it" {
     is some(Spot { level: 0, .. })
 }
 
+// The stack that a shed piece would meet if it fell straight down.
+fn Bench.under(self, shed: Shed) -> Stack? {
+  to = Point { ..shed.piece.latest().pose.at, y: 2000 }
+  spot = try @piles.in_the_way(shed.piece, to, shed.lane)
+  @piles.columns[spot.column][spot.level]
+}
+
+test "the ground catches what a branch that's lying on it sheds" {
+  var bench = Bench(scene_with(`"branches": [[[70, 175], [210, 175], [210, 180], [70, 180]]]`))
+  while bench.shed.is_empty() { bench.drop(:flake, 140) }
+  expect bench.under(bench.shed[0])?.perch.surface == :ground
+}
+
 test "a piece doesn't wait in mid-air for the one that it will lie on" {
   var bench = Bench()
   bench.drop(:flake, 25)
