@@ -153,6 +153,38 @@ test "the ground catches what a branch that's lying on it sheds" {
   expect bench.under(bench.shed[0])?.perch.surface == :ground
 }
 
+type Height = Int where 1 <= it <= 24
+
+fn slab(height: Height) -> Text {
+  y = 180 - height
+  "[[70, {y}], [140, {y}], [140, {y}.5], [70, {y}.5]]"
+}
+
+test "a shed piece is caught by any other surface whose pile is lower, and by nothing higher" (
+  ledge: Height,
+  branch: Height,
+  drops: List<(Kind, u8)>,
+) {
+  var bench = Bench(scene_with("\"ledges\": [{slab(ledge)}], \"branches\": [{slab(branch)}]"))
+  for (kind, x) in drops.first_items(6) {
+    for _ in 0..30 {
+      bench.drop(kind, 50 + Int(x) % 110) catch _ { continue }
+      for shed in replace(edit bench.shed, []) {
+        at = shed.piece.latest().pose.at
+        underside = at.y + shed.piece.look.kind.half_thickness
+        lower = bench.piles.columns[at.x / column_width].filter(stack => stack.top() > underside)
+
+        // One of those may be the stack that it has just left, though never the ground.
+        if bench.under(shed) is some(stack) {
+          expect lower.has(stack)
+        } else {
+          expect lower.size <= 1 and lower.all(stack => stack.perch.surface is not :ground)
+        }
+      }
+    }
+  }
+}
+
 test "a piece doesn't wait in mid-air for the one that it will lie on" {
   var bench = Bench()
   bench.drop(:flake, 25)
