@@ -33,8 +33,9 @@
 - Nothing slides off the side of the card. A pile is taken to go on beyond it.
 - A piece that's sliding counts as falling. So does one that slows down, for up to half a second,
   to land on a stack that's still changing.
-- A shed piece that the pile below can't take, because of the greeting or an avalanche that's under
-  way, falls on in front of it, and may leave by the bottom of the picture.
+- A shed piece falls in front of the surface that it left, and of any pile that's as high as where
+  it lay. So does one that the pile below can't take, because of the greeting or an avalanche that's
+  under way. It may then leave by the bottom of the picture.
 - The film runs until the last piece is down, and then for four seconds more. In the last of those
   the pieces fade, and then it starts again.
 - An unknown field in a card is an error, and so is an output file that's the card itself.

@@ -3,7 +3,7 @@ import ./card { Card }
 import ./geometry { Point, pixel }
 import ./piece { Frame, Piece, Pose, copies }
 import ./stack { Stack, is_supported, supports_its_pieces }
-import ./terrain { column_width, is_on_scenery, largest_step }
+import ./terrain { Perch, column_width, is_on_scenery, largest_step }
 
 // How far a piece that meets the side of a pile can tumble up onto it, in all and in one frame.
 const longest_climb = 18 * pixel
@@ -29,7 +29,8 @@ pub table Side | step: Int {
   front        | 0
 }
 
-// A piece that has just gone over an edge. Its lane keeps it from landing again where it was.
+// A piece that has just gone over an edge. Its lane keeps it from landing again where it was, or
+// any higher, so it can't go round for ever.
 pub data Shed { piece: Piece, side: Side, lane: Lane }
 
 // Names a stack. Level 0 is its column's highest.
@@ -125,15 +126,16 @@ pub fn Piles.pieces(self) -> List<Piece> {
 
 // Which stacks a piece can come down on. It passes in front of the others.
 pub type Lane =
-  | among_branches  // any of them
-  | in_the_open     // any that isn't on a branch
-  | below(Int)      // any whose top is lower than this y
+  | among_branches     // any of them
+  | in_the_open        // any that isn't on a branch
+  | below(Int, Perch)  // any whose top is lower than this y, except on the surface at this perch
 
 fn Lane.meets(self, stack: Stack) -> Bool {
   match self {
     :among_branches => true
     :in_the_open => stack.perch.surface is not :branch
-    :below(y) => stack.top() > y
+    :below(y, left) => stack.top() > y
+      and (stack.perch.surface != left.surface or stack.perch.floor > left.floor + largest_step)
   }
 }
 
@@ -460,7 +462,7 @@ fn Landing.spill(edit self, from: Spot, side: Side, launch: fn(Shed) -> Bool) {
   }
 
   piece = @lift(from, @at(from).changed_at + 1)
-  lane = Lane.below(@at(from).perch.floor + largest_step)
+  lane = Lane.below(@at(from).top(), @at(from).perch)
   shed = Shed { piece, side, lane }
   if not launch(shed) { fail Refusal.covers_greeting }
   @shed.push(shed)
