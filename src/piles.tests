@@ -201,6 +201,24 @@ test "a piece doesn't wait in mid-air for the one that it will lie on" {
   ) fails :no_room
 }
 
+// Lands a flake in a frame of its own, as a release does that's being tried again.
+fn Bench.drop_at(edit self, frame: Frame, x: Int) {
+  piece = @release(:flake, x, frame - 1)
+  to = Point { x: x * pixel, y: 2000 }
+  spot = @piles.in_the_way(piece, to, :among_branches) else panic("there's always the ground")
+  @shed.append(@piles.land(spot, piece, frame, Pose { at: to }, _ => true))
+}
+
+test "a stack can't lean on neighbors that only arrive a minute later" {
+  var bench = Bench()
+  for x in [18, 32] { bench.drop_at(700, x) }
+  for frame in 100..103 {
+    bench.drop_at(frame, 25) catch _ {}
+  }
+
+  expect bench.depths(180)[3] <= 66
+}
+
 test "a landing is undone if a piece that it sheds has no clear way down" {
   var bench = Bench()
   for _ in 0..200 {
