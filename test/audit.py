@@ -267,13 +267,12 @@ def check_catching(card, floors, pieces):
                             f"falls through a ledge at x = {x:.0f}"
 
 
-def finished_stacks(floors, rests):
+def stacks_of(floors, rests):
     """For each column, maps each floor to the highest and the lowest y that its stack's top can be.
     They differ only if one stack has grown up past another, and the SVG can't say whose a piece is."""
     staying = defaultdict(list)
     for rest in rests:
-        if rest.end == math.inf:
-            staying[rest.column, rest.underside].append(rest.upper_side)
+        staying[rest.column, rest.underside].append(rest.upper_side)
     seats = Counter((column, y) for (column, _), ys in staying.items() for y in ys)
     seats.update((column, floor) for column, found in enumerate(floors) for floor in found)
     assert all(len(ys) <= seats[place] for place, ys in staying.items()), "two pieces share a seat"
@@ -288,19 +287,32 @@ def finished_stacks(floors, rests):
     return [{floor: tops(column, floor) for floor in found} for column, found in enumerate(floors)]
 
 
-def check_steepness(floors, rests):
-    stacks = finished_stacks(floors, rests)
+def steep_stacks(floors, rests):
+    stacks = stacks_of(floors, rests)
     for column, found in enumerate(stacks):
         for floor, (_, top) in found.items():
-            complaint = f"too steep in column {column}, from {floor} up to {top}"
-            if floors[column][floor] == "branches":
-                assert floor - top <= DEEPEST_ON_BRANCH, complaint
+            if floors[column][floor] == "branches" and floor - top > DEEPEST_ON_BRANCH:
+                yield column, floor, top
             for beside in stacks[max(column - 1, 0):column] + stacks[column + 1:column + 2]:
                 joined = [high for low, (high, _) in beside.items() if abs(low - floor) <= LARGEST_STEP]
 
                 # Where the surface ends, there's only its own floor, or a pile that has risen past it.
                 end = min([floor] + [high for low, (high, _) in beside.items() if low > floor])
-                assert max(joined or [end]) - top <= STEEPEST, complaint
+                if max(joined or [end]) - top > STEEPEST:
+                    yield column, floor, top
+
+
+def check_steepness(floors, rests):
+    """No pile is too steep at the end, and none stands like that for two seconds before then."""
+    def steep_in(frame):
+        return set(steep_stacks(floors, [rest for rest in rests if rest.start <= frame < rest.end]))
+
+    last = max((rest.start if rest.end == math.inf else rest.end for rest in rests), default=0)
+    assert not steep_in(last), f"too steep: {steep_in(last)}"
+    samples = [steep_in(frame) for frame in range(0, last, 5)]
+    for i in range(len(samples) - 4):
+        lasting = set.intersection(*samples[i:i + 5])
+        assert not lasting, f"stays too steep from frame {5 * i}: {lasting}"
 
 
 def check_counts(card, pieces, rests, exits):
@@ -351,6 +363,19 @@ def roofed_card(rng):
         "branches": [],
         "mix": {"seeds": 50, "leaves": 50, "flakes": 50},
         "wind": {"breeze": rng.choice([-300, -60, 0, 60, 300]), "gusts": rng.choice([0, 70, 1000])},
+        "seed": rng.getrandbits(40),
+    }
+
+
+def tall_card(rng):
+    """A low, wide greeting, so that many releases are struck out long after they were due."""
+    return {
+        "width": 210, "height": 900, "ground": 10, "seconds": 60,
+        "greeting": {"text": "Joy", "x": 0, "y": 800, "width": 130, "height": 30},
+        "ledges": [[[0, 60], [100, 60], [100, 70], [0, 70]]],
+        "branches": [],
+        "mix": {"leaves": 80, "flakes": 80},
+        "wind": {"breeze": 0, "gusts": 20},
         "seed": rng.getrandbits(40),
     }
 
@@ -423,7 +448,8 @@ for seed in [*range(25), 315, 509, 596, 897]:
     card = random_card(random.Random(seed))
     audit(card, run(card))
 
-for seed in range(12):
-    print("roofed card", seed)
-    card = roofed_card(random.Random(seed))
-    audit(card, run(card))
+for make_card, count in (roofed_card, 12), (tall_card, 6):
+    for seed in range(count):
+        print(make_card.__name__, seed)
+        card = make_card(random.Random(seed))
+        audit(card, run(card))
