@@ -19,6 +19,8 @@
 ## Other rules
 - A piece that finds no clear release in 200 tries is held back. It isn't counted as released. The
   command says how many on standard error, and still succeeds.
+- A release that's tried again starts at the time when it was due. It's struck out if it would land
+  beside a pile that changes more than a second later, so no pile leans on pieces yet to come.
 - Pieces come in over the top, and at a side where the wind blows inward.
 - The scenery is flat. Pieces pass in front of sides, undersides and tops steeper than about 39°,
   and may miss a top that's under 7 pixels wide or a tenth of a pixel thick. The ground is in front

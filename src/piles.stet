@@ -12,6 +12,10 @@ const climb_per_frame = 6 * pixel
 // How many frames a landing can be drawn out, while the stack is still changing.
 const longest_wait = 4
 
+// How many frames a landing can be behind the stacks around it. A release that's tried again starts
+// in the past, when they weren't yet as they are now.
+const longest_lag = 10
+
 // A stack starts to shed when it stands `too_steep` above the next one, and goes on until it's down
 // to `at_rest`. The gap between them is what makes an avalanche. No piece is thicker than
 // `at_rest`, so each one that moves ends up lower, and every avalanche ends.
@@ -196,6 +200,7 @@ pub fn Piles.land(
   {
     landing.touch_down(spot, piece, frame, pose)
     landing.settle(spot, launch)
+    if landing.depends_on_change_after(frame + longest_lag) { fail Refusal.no_room }
   } catch refusal {
     @columns = landing.undo()
     fail refusal
@@ -321,6 +326,27 @@ fn Landing.settle(edit self, start: Spot, launch: fn(Shed) -> Bool) {
 
     @doubt(spot, edit unsure)
   }
+}
+
+// Whether any stack that has been changed is beside one that only took its shape after this frame.
+// Until then the film would show a pile that nothing had measured.
+fn Landing.depends_on_change_after(self, frame: Int) -> Bool {
+  for spot, _ in @before {
+    for column in [spot.column - 1, spot.column + 1] {
+      neighbors = @columns.get(column) else continue
+      for level, neighbor in neighbors {
+        earlier = @before.get(Spot { column, level }) else neighbor
+        if earlier.changed_at > frame and are_abreast(@at(spot), neighbor) { return true }
+      }
+    }
+  }
+
+  false
+}
+
+// Whether two stacks reach each other's heights, so that one may lean on the other.
+fn are_abreast(a: Stack, b: Stack) -> Bool {
+  max(a.top(), b.top()) <= min(a.perch.floor, b.perch.floor) + largest_step
 }
 
 // Lists the stacks that a change to this one may have made too steep.
