@@ -219,6 +219,18 @@ test "a stack can't lean on neighbors that only arrive a minute later" {
   expect bench.depths(180)[3] <= 66
 }
 
+test "nothing moves before the landing that sets it off" {
+  var bench = Bench(scene_with("\"ledges\": [{slab(8)}], \"branches\": [{slab(1)}]"))
+  for (kind, x) in [(Kind.leaf, 102), (Kind.seed, 140)] {
+    for _ in 0..40 {
+      earlier = bench.piles.columns.flat_map(column => column.map(stack => stack.changed_at))
+      bench.drop(kind, x)
+      later = bench.piles.columns.flat_map(column => column.map(stack => stack.changed_at))
+      for i, changed_at in later { expect changed_at == earlier[i] or changed_at > bench.frame }
+    }
+  }
+}
+
 test "a landing is undone if a piece that it sheds has no clear way down" {
   var bench = Bench()
   for _ in 0..200 {
