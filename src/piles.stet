@@ -195,6 +195,9 @@ pub fn Piles.land(
 
   claim identical(@card, old @card)
 
+  // Nothing is set moving until after the step that causes it.
+  claim before Stack.lift(_, start) { start > frame }
+
   spec original = @columns
   var landing = Landing { columns: replace(edit @columns, []), original: proof_only(original) }
   {
