@@ -202,7 +202,7 @@ pub fn Piles.land(
   var landing = Landing { columns: replace(edit @columns, []), original: proof_only(original) }
   {
     landing.touch_down(spot, piece, frame, pose)
-    landing.settle(spot, launch)
+    landing.settle(spot, frame, launch)
     if landing.depends_on_change_after(frame + longest_lag) { fail Refusal.no_room }
   } catch refusal {
     @columns = landing.undo()
@@ -297,8 +297,9 @@ fn Landing.touch_down(edit self, spot: Spot, piece: Piece, frame: Frame, pose: P
   @put(spot, piece, arrival, lying(piece, pose, seat))
 }
 
-// Sheds from this stack, and from any others that become too steep, until none is.
-fn Landing.settle(edit self, start: Spot, launch: fn(Shed) -> Bool) {
+// Sheds from this stack, and from any others that become too steep, until none is. Nothing moves
+// until after `frame`.
+fn Landing.settle(edit self, start: Spot, frame: Frame, launch: fn(Shed) -> Bool) {
   proved require every spot: Spot { is_stable(@columns, spot) or is_near(spot, start) }
   claim if succeeds {
     every spot: Spot { is_stable(@columns, spot) }
@@ -320,10 +321,10 @@ fn Landing.settle(edit self, start: Spot, launch: fn(Shed) -> Bool) {
       }
 
       if slope.onto is some(next) {
-        @slide(spot, next, side)
+        @slide(spot, next, side, frame)
         @doubt(next, edit unsure)
       } else {
-        @spill(spot, side, launch)
+        @spill(spot, side, frame, launch)
       }
     }
 
@@ -471,26 +472,26 @@ fn carries_on(stack: Stack, neighbor: Stack) -> Bool {
   (neighbor.perch.floor - stack.perch.floor).abs() <= largest_step
 }
 
-fn Landing.slide(edit self, from: Spot, onto: Spot, side: Side) {
+fn Landing.slide(edit self, from: Spot, onto: Spot, side: Side, after: Frame) {
   claim only_unsettles(@columns, old @columns, from, onto)
   claim if succeeds {
     every n: Int { @copies(n) == (old self).copies(n) }
   }
 
-  start = max(@at(from).changed_at + 1, @at(onto).changed_at + 1 - slide_frames)
+  start = max(max(@at(from).changed_at, after), @at(onto).changed_at - slide_frames) + 1
   piece = @lift(from, start)
   pose = piece.latest().pose
   seat = @at(onto).seat(piece, pose.at.x + side.step * column_width)
   @put(onto, piece, start + slide_frames, Pose { ..pose, at: seat })
 }
 
-fn Landing.spill(edit self, from: Spot, side: Side, launch: fn(Shed) -> Bool) {
+fn Landing.spill(edit self, from: Spot, side: Side, after: Frame, launch: fn(Shed) -> Bool) {
   claim only_unsettles(@columns, old @columns, from, from)
   claim if succeeds {
     every n: Int { @copies(n) == (old self).copies(n) }
   }
 
-  piece = @lift(from, @at(from).changed_at + 1)
+  piece = @lift(from, max(@at(from).changed_at, after) + 1)
   lane = Lane.below(@at(from).top(), @at(from).perch)
   shed = Shed { piece, side, lane }
   if not launch(shed) { fail Refusal.covers_greeting }
