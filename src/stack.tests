@@ -37,3 +37,16 @@ test "every piece is large enough to touch what it rests on" {
   kind = each(Kind.all)
   expect leeway.pow(2) + kind.half_thickness.pow(2) < kind.smallest.pow(2)
 }
+
+// The smallest seed's hub, as it lies, is an ellipse 57 wide and 29 high. The wing may point
+// anywhere.
+test "two seeds touch, from whichever sides they come down on a stack" {
+  var stack = Stack(Perch { x: 300, floor: 1000, surface: :ledge })
+  for x in [0, 600] {
+    seed = falling(:seed)
+    expect stack.put(seed, 2, Pose { at: stack.seat(seed, x) })
+  }
+
+  (lower, upper) = (stack.pieces[0].latest().pose.at, stack.pieces[1].latest().pose.at)
+  expect (F64(upper.x - lower.x) / 57.0).hypot(F64(upper.y - lower.y) / 29.0) <= 1.0
+}
