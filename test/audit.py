@@ -58,6 +58,39 @@ def reach(sprite):
     return max(extent(shape) + float(shape.get("stroke-width", 0)) / 2 for shape in sprite)
 
 
+def filled_shapes(sprite):
+    """The outlines of what a drawing fills, with short straight lines for its curves."""
+    def curve(controls, share):
+        while len(controls) > 1:
+            controls = [(ax + (bx - ax) * share, ay + (by - ay) * share)
+                        for (ax, ay), (bx, by) in zip(controls, controls[1:])]
+        return controls[0]
+
+    def corners(shape):
+        if shape.tag == SVG + "circle":
+            return [moved((float(shape.get("r")), 0), [("rotate", [angle])]) for angle in range(0, 360, 15)]
+        found = []
+        for command, arguments in re.findall(r"([MLQC])([^A-Z]*)", shape.get("d")):
+            controls = found[-1:] + pairs(arguments)
+            found += pairs(arguments) if command in "ML" else [curve(controls, i / 4) for i in range(1, 5)]
+        return found
+
+    return [corners(shape) for shape in sprite if shape.get("fill") != "none"]
+
+
+def moved(point, transforms):
+    x, y = point
+    for name, values in reversed(transforms):
+        if name == "scale":
+            x, y = x * values[0], y * values[-1]
+        elif name == "rotate":
+            cos, sin = math.cos(math.radians(values[0])), math.sin(math.radians(values[0]))
+            x, y = x * cos - y * sin, x * sin + y * cos
+        else:
+            x, y = x + values[0], y + values[1]
+    return x, y
+
+
 def enters(a, b, box, margin):
     """Whether the segment from a to b goes inside the box, once that's grown by the margin."""
     first, last = 0, 1
@@ -82,10 +115,11 @@ class Piece:
     """Nested groups, of which the outermost places the piece and the others turn or squash it."""
 
     def __init__(self, group, reaches):
-        layer = group
+        layer, self.last_pose = group, []
         while layer.tag == SVG + "g":
             assert set(layer.attrib) == {"transform"}
             name, still = transform(layer)
+            self.last_pose.append((name, still))
             *motions, inner = layer
             poses = [still]
             for motion in motions:
@@ -109,8 +143,10 @@ class Piece:
         assert layer.tag == SVG + "use" and set(layer.attrib) == {"href", "fill", "transform"}
         name, (scale,) = transform(layer)
         assert name == "scale"
-        self.radius = reaches[layer.get("href")[1:]] * scale
-        self.half_thickness = HALF_THICKNESS[layer.get("href")[1:]]
+        self.last_pose.append((name, [scale]))
+        self.sprite = layer.get("href")[1:]
+        self.radius = reaches[self.sprite] * scale
+        self.half_thickness = HALF_THICKNESS[self.sprite]
         self.length = round(numbers(group[0].get("dur"))[0] * 10)
         frames = [round(time * self.length) for time in numbers(group[0].get("keyTimes"))]
         points = pairs(group[0].get("values"))
@@ -145,7 +181,8 @@ def audit(card, svg):
     check_backdrop(card, root, named)
     check_lettering(card, named["greeting"], greeting)
 
-    rests, exits = [], []
+    shapes = {name: filled_shapes(named[name]) for name in reaches}
+    rests, exits, drawings = [], [], []
     for piece in pieces:
         assert not enters(piece.steps[0][2], piece.steps[0][2], picture, piece.radius), "pops up"
         for start, end, a, b in piece.steps:
@@ -154,12 +191,16 @@ def audit(card, svg):
                 until = math.inf if end == piece.length else end
                 if enters(a, a, picture, piece.radius):
                     rests.append(piece.rest(start, until, a))
+                    if until == math.inf:
+                        drawn = [[moved(point, piece.last_pose) for point in shape] for shape in shapes[piece.sprite]]
+                        drawings.append((rests[-1], drawn))
                 else:
                     assert until == math.inf, "comes back"
                     exits.append(start)
 
     floors = [floors_at(card, middle(column)) for column in range(card["width"] * 10 // COLUMN)]
     check_support(floors, rests)
+    check_touching(card, drawings)
     check_catching(card, floors, pieces)
     check_steepness(floors, rests)
     check_counts(card, pieces, rests, exits)
@@ -242,6 +283,29 @@ def check_support(floors, rests):
         assert (rest.underside in floors[rest.column]
                 or any(under.start <= rest.start and rest.end <= under.end
                        for under in by_upper_side[rest.column, rest.underside])), f"floats: {rest}"
+
+
+def touch(first, second):
+    """Whether two outlines have any point in common."""
+    def side(a, b, point):
+        return (b[0] - a[0]) * (point[1] - a[1]) > (b[1] - a[1]) * (point[0] - a[0])
+
+    return (any(is_inside(second, *point) for point in first) or is_inside(first, *second[0])
+            or any(side(a, b, c) != side(a, b, d) and side(c, d, a) != side(c, d, b)
+                   for a, b in edges(first) for c, d in edges(second)))
+
+
+def check_touching(card, drawings):
+    """In the last picture, what's drawn of each piece touches the scenery or the piece below it."""
+    width, height, ground = 10 * card["width"], 10 * card["height"], 10 * (card["height"] - card["ground"])
+    scenery = [[(0, ground), (width, ground), (width, height + 1), (0, height + 1)],
+               *outlines(card, "ledges"), *outlines(card, "branches")]
+    by_upper_side = defaultdict(list)
+    for rest, drawn in drawings:
+        by_upper_side[rest.column, rest.upper_side] += drawn
+    for rest, drawn in drawings:
+        assert any(touch(shape, under) for under in by_upper_side[rest.column, rest.underside] + scenery
+                   for shape in drawn), f"is drawn in mid-air: {rest}"
 
 
 def check_catching(card, floors, pieces):
@@ -429,6 +493,8 @@ def check_the_audit():
     expect_fault("floats", card, with_flakes((390, 1400)))  # on the post's side
     expect_fault("floats", card, with_flakes((720, 987)))  # past the ledge's end
     expect_fault("floats", card, with_flakes((105, 987), (105, 960)))  # a hair above another
+    specks = with_flakes((105, 987)).replace('r="99"', 'r="99" fill="none"').replace('r="74"', 'r="9"')
+    expect_fault("drawn in mid-air", card, specks)
     expect_fault("falls through", card, with_flakes((175, 1787)))
     expect_fault("share a seat", card, with_flakes((105, 987), (110, 987)))
     expect_fault("too steep", card, with_flakes((1000, 1787), (1000, 1761), (1000, 1735)))
