@@ -7,11 +7,12 @@ pub const frames_per_second = 10
 pub type Frame = Int where 0 <= it <= 1_000_000_000_000
 
 // A resting piece adds twice its `half_thickness` to a pile. It's drawn larger than that, so the
-// pieces in a pile overlap.
-pub table Kind | half_thickness: Radius | smallest: Radius | largest: Radius {
-  seed         | 12                     | 180              | 225
-  leaf         | 18                     | 120              | 170
-  flake        | 13                     | 42               | 66
+// pieces in a pile overlap. It lies within `leeway` of its stack's middle, which is near enough to
+// touch what it rests on. A seed has only its hub to count on, since its wing may point anywhere.
+pub table Kind | half_thickness: Radius | leeway: Radius | smallest: Radius | largest: Radius {
+  seed         | 12                     | 10             | 180              | 225
+  leaf         | 18                     | 30             | 120              | 170
+  flake        | 13                     | 30             | 42               | 66
 }
 
 // However a piece is posed, its drawing stays within `radius` of its position.

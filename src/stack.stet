@@ -4,10 +4,6 @@ import ./geometry { Coordinate, Point }
 import ./piece { Frame, Piece, Pose }
 import ./terrain { Perch, is_on_scenery }
 
-// How far from its perch's x a piece may lie. Every piece is large enough to cover that x from
-// there, both at its underside and at its upper side, so it touches what it rests on.
-const leeway = 30
-
 pub type Stack {
   pub readonly perch: Perch,
   pub readonly pieces: List<Frozen<Piece>> = [],  // from the bottom up
@@ -17,7 +13,7 @@ pub type Stack {
     piece.latest().phase is :resting
       and piece.latest().frame <= @changed_at
       and upper_side(piece) < @perch.floor
-      and (piece.latest().pose.at.x - @perch.x).abs() <= leeway
+      and (piece.latest().pose.at.x - @perch.x).abs() <= piece.look.kind.leeway
   }
 
   // The lowest piece lies on the perch. Every other lies on the one below, which got there first.
@@ -70,6 +66,7 @@ pub fn Stack.top(self) -> Int {
 
 // Where this piece would lie, as near to `x` as it can.
 pub fn Stack.seat(self, piece: Piece, x: Coordinate) -> Point {
+  leeway = piece.look.kind.leeway
   Point {
     x: x.clamp(@perch.x - leeway, @perch.x + leeway),
     y: @top() - piece.look.kind.half_thickness,

@@ -35,7 +35,7 @@ test "a stack under the greeting stops growing before it gets there" {
 
 test "every piece is large enough to touch what it rests on" {
   kind = each(Kind.all)
-  expect leeway.pow(2) + kind.half_thickness.pow(2) < kind.smallest.pow(2)
+  expect kind.leeway.pow(2) + kind.half_thickness.pow(2) < kind.smallest.pow(2)
 }
 
 // The smallest seed's hub, as it lies, is an ellipse 57 wide and 29 high. The wing may point
