@@ -5,6 +5,15 @@
   card whose branch, ledge or ground reaches into the box is refused. Touching its edge is allowed.
 - SPEC.md says that a piece rests only on a ledge, the ground or another piece. The top of a branch
   is taken to be a ledge.
+- May a shed piece fall on through the ground? SPEC.md only asks that it's counted, so it does when
+  no pile can take it. That's rare, except at a branch that a drift has buried, which goes on
+  shedding: one lying on the ground drained a quarter of 3,000 flakes. A buried branch could stop
+  shedding instead, and then hold a deeper pile than other branches do.
+- Should a mix that comes too thick for the piles be held back? A stack takes nothing while an
+  avalanche keeps it or its neighbors busy, so 500 pieces in one second on a small card can lose a
+  fifth, though paths past the greeting are open. They could be released later than `seconds` instead.
+- Should a card be refused for its size? SPEC.md sets no limit, so none is, and the largest that's
+  accepted would need some 70 GB of memory. No browser could play it.
 
 ## Rules that must always hold
 1. Nothing ever covers any part of my greeting's box: not a falling piece, not a pile, and not a
@@ -40,4 +49,5 @@
   under way. It may then leave by the bottom of the picture.
 - The film runs until the last piece is down, and then for four seconds more. In the last of those
   the pieces fade, and then it starts again.
+- Spaces at the ends of the greeting's lines are left out, and a run of them is drawn as one.
 - An unknown field in a card is an error, and so is an output file that's the card itself.

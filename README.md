@@ -43,7 +43,9 @@ A card is a JSON file, or `-` for standard input. Lengths are in pixels, from th
 | `theme` | `dusk`, `night` or `dawn` | `dusk` |
 
 A thousand pieces take a tenth of a second and about 1.5 MB, and many more than that will be slow in
-a browser. 60,000 on the winter card took 20 s and 900 MB of memory. 300,000 took over 100 s.
+a browser. 60,000 on the winter card took 8 s and 500 MB of memory, and 300,000 took 150 s. Memory
+also grows with the length of the fall: 3,000 flakes on a card 10,000 high took 730 MB. Hundreds of
+ledges above one another are slow too: 1,000 flakes took 5 s on 500 of them, and 165 s on 2,000.
 
 ## What's proved, and what isn't
 
@@ -82,24 +84,29 @@ that the SVG draws each one once, and that `--counts` prints the right table.
 - In the film's last picture, each piece that isn't gone lies on such a floor, or on another of the
   film's pieces.
 
-The compiler lets only a stack start or end a rest. It's only tested that no other shape covers a
-floor, that no top is overlooked, and that a piece is large enough to touch what it lies on.
+The compiler lets only a stack start or end a rest. It's only tested that no other shape hides a
+floor, that no top is overlooked, that a ledge stops each new piece that comes down on it, that a
+lower pile catches a shed one, and that in the last picture each drawing touches what it lies on.
 
 **Shedding.** Proved:
 - Once a landing's avalanche has played out, no pile is too steep, as NOTES.md defines that: on a
   level or sloping ledge, at its end, on a branch or on the ground. It may be during the avalanche.
+- A landing sets nothing moving until after the frame in which the piece meets the pile.
 - A landing that's refused, at any point of its avalanche, leaves the piles exactly as they were.
 
-Refusing every landing would keep both, so tests show that pieces do land, slide and spill.
+Landings aren't worked out in the order that they're seen, so the first of those says how the piles
+end up, and not how they look at each frame. It's only tested that none stands too steep for two
+seconds of the film. Refusing every landing would keep all three, so tests show that pieces do land,
+slide and spill.
 
 **The same picture each time.** The compiler checks that making it uses no clock, no outside random
 numbers and no other input than the card. That a seed repeats is tested too.
 
 **Checked on every run,** with a panic if it fails: all of a film's pieces were kept out of the
 film's own box, none is left in the air, no drawing is stretched, each step of a flight moves, and a
-shed piece's way down is still clear.
+shed piece's way down is still clear. So is the size of the greeting's font, which browsers limit.
 
 How the pieces move is only tested. test/audit.py reads finished SVGs as a viewer would, for the
-example cards and 29 random ones. It checks the box, the still picture, the lettering, the scenery,
-the support of every rest, the steepness of the finished piles and the counts. It also spoils an SVG
-in 19 ways, and has to notice each.
+example cards and 47 random ones. It checks the box, the still picture, the lettering, the scenery,
+the support of every rest, that ledges catch, the steepness of the piles and the counts. It also
+spoils an SVG in 21 ways, and has to notice each.
