@@ -1,17 +1,10 @@
 # Notes
 
 ## Open questions
-- SPEC.md says that nothing overlaps the protected box. That's taken to include the scenery, so a
-  card whose branch, ledge or ground reaches into the box is refused. Touching its edge is allowed.
-- SPEC.md says that a piece rests only on a ledge, the ground or another piece. The top of a branch
-  is taken to be a ledge.
 - May a shed piece fall on through the ground? SPEC.md only asks that it's counted, so it does when
   no pile can take it. That's rare, except at a branch that a drift has buried, which goes on
   shedding: one lying on the ground drained a quarter of 3,000 flakes. A buried branch could stop
   shedding instead, and then hold a deeper pile than other branches do.
-- Should a mix that comes too thick for the piles be held back? A stack takes nothing while an
-  avalanche keeps it or its neighbors busy, so 500 pieces in one second on a small card can lose a
-  fifth, though paths past the greeting are open. They could be released later than `seconds` instead.
 - Should a card be refused for its size? SPEC.md sets no limit, so none is, and the largest that's
   accepted would need some 70 GB of memory. No browser could play it.
 
@@ -26,8 +19,13 @@
 5. The same card and seed always give me the same picture.
 
 ## Other rules
+- A card whose branch, ledge or ground reaches into the greeting's box is refused. Touching its edge
+  is allowed.
+- The top of a branch counts as a ledge, so a piece may rest there.
 - A piece that finds no clear release in 200 tries is held back. It isn't counted as released. The
   command says how many on standard error, and still succeeds.
+- A stack takes nothing while an avalanche keeps it or its neighbors busy, so a mix that comes too
+  thick for the piles is held back too. Nothing is released later than `seconds`.
 - A release that's tried again starts at the time when it was due. It's struck out if it would land
   beside a pile that changes more than a second later, so no pile leans on pieces yet to come.
 - Pieces come in over the top, and at a side where the wind blows inward.
