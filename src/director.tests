@@ -150,3 +150,27 @@ test "any small card in any weather is finished, with every piece accounted for"
   numbers = outcome.film.pieces.map(piece => piece.number) + outcome.held_back
   expect numbers.sorted() == List.filled_by(21, number => Size(number))
 }
+
+// A fallen branch lies along the ground, which is at y = 536.
+const fallen_branch = """
+  \{"theme": "night", "mix": \{"flakes": 3000\},
+   "greeting": \{"text": "Happy holidays", "x": 250, "y": 150, "width": 300, "height": 100\},
+   "branches": [[[0, 530], [800, 530], [800, 538], [0, 538]]]\}
+  """
+
+// The greeting stands on the ground, under a shelf.
+fn under_a_shelf(ground: Int) -> Text {
+  y = 240 - ground
+  """
+    \{"width": 400, "height": 300, "ground": {ground}, "theme": "night", "mix": \{"flakes": 2000\},
+     "greeting": \{"text": "Noel", "x": 140, "y": {y}, "width": 120, "height": 60\},
+     "ledges": [[[120, {y - 10}], [280, {y - 10}], [280, {y}], [120, {y}]]]\}
+    """
+}
+
+test "no snow sinks into the ground, and none is held back to stop it" {
+  scene = card.parse(each(fallen_branch, under_a_shelf(24), under_a_shelf(0)))
+  outcome = direct(scene)
+  sunk = outcome.film.pieces.count(piece => piece.keys.any(key => key.pose.at.y > scene.ground))
+  expect (sunk, outcome.held_back.size) == (0, 0)
+}
