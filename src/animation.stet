@@ -59,9 +59,13 @@ fn Timeline.motion(self, channel: Channel, keys: [Key]) -> Html {
 }
 
 fn animate_piece(piece: Piece, timeline: Timeline) -> Html {
-  // The path that's written keeps clear of the greeting.
+  // The path that's written keeps clear of the greeting, and out of the ground.
   claim before Timeline.motion(_, channel, keys) {
     if channel is :place { is_clear_path(keys, piece.stage.greeting, piece.look.radius) }
+  }
+
+  claim before Timeline.motion(_, _, keys) {
+    every key in keys { key.pose.at.y <= piece.stage.ground }
   }
 
   keys = track.whole_film(piece, timeline.length)

@@ -5,6 +5,7 @@ fn one_flake() -> Film {
   stage = Stage {
     picture: Box { left: 0, top: 0, right: 1000, bottom: 1000 },
     greeting: Box { left: 400, top: 400, right: 600, bottom: 600 },
+    ground: 1000,
   }
 
   look = Look { kind: :flake, radius: 50, shade: 0 }

@@ -70,6 +70,13 @@ pub fn parse(source: [u8]) -> Card {
       and is_box_of(result.greeting, given.greeting)
   }
 
+  // So is the ground, whose surface is the card's bottom edge if it has no depth.
+  claim if succeeds {
+    json.decode_strict<CardFile>(source) returns given
+      and result.ground == 10 * (given.height - given.ground)
+      and result.ground <= result.height
+  }
+
   // Neither the ground nor any outline was found to overlap it.
   claim if succeeds {
     result.greeting.bottom <= result.ground

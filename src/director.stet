@@ -31,7 +31,6 @@ type Airborne { piece: Piece, flight: Flight, lane: Lane, origin: Origin }
 
 type Director {
   stage: Stage,
-  ground: Int,
   wind: Wind,
   rng: random.Rng,
   piles: Piles,
@@ -65,6 +64,9 @@ pub fn direct(card: Card) -> Outcome {
   claim result.film.stage.greeting == card.greeting
   claim result.film.stage.picture == Box { left: 0, top: 0, right: card.width, bottom: card.height }
 
+  // None of them ever sinks into the card's ground.
+  claim result.film.stage.ground == card.ground
+
   // Each piece of the mix is in the film once, or else was held back, and there are no others.
   claim every n: Int {
     copies(result.film.pieces, n) + result.held_back.count(held => held == n)
@@ -81,8 +83,8 @@ pub fn direct(card: Card) -> Outcome {
   wind = Wind(card.weather, edit rng)
   var cues = schedule(card, edit rng)
   picture = Box { left: 0, top: 0, right: card.width, bottom: card.height }
-  stage = Stage { picture, greeting: card.greeting }
-  var director = Director { stage, ground: card.ground, wind, rng, piles: Piles(card) }
+  stage = Stage { picture, greeting: card.greeting, ground: card.ground }
+  var director = Director { stage, wind, rng, piles: Piles(card) }
   var now: Frame = 0
   while not cues.is_empty() or not director.airborne.is_empty() {
     invariant every n: Int {
@@ -148,7 +150,7 @@ fn Director.release(edit self, cue: Cue) -> Airborne {
 // Picks a place just out of sight. Pieces come in over the top, and at a side where the wind blows
 // inward, so that the upwind part of the card isn't left bare.
 fn Director.entry_point(edit self, radius: Int, time: F64) -> Point {
-  (width, height) = (@stage.picture.right, @ground)
+  (width, height) = (@stage.picture.right, @stage.ground)
   y = @rng.below(height)
   left = Point { x: -radius, y }
   right = Point { x: width + radius, y }

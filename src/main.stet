@@ -33,6 +33,15 @@ claim before backdrop.document(drawn, _) {
   last card.parse returned given and drawn.greeting == given.greeting
 }
 
+// They're kept above that card's ground too, which is the one that's drawn.
+claim before animation.animate(film) {
+  last card.parse returned given and film.stage.ground == given.ground
+}
+
+claim before backdrop.document(drawn, _) {
+  last card.parse returned given and drawn.ground == given.ground
+}
+
 // Returns the card's description, and the file that held it, unless it came down a pipe.
 fn read_source(path: Path?) -> (List<u8>, io.Stat?) {
   if path is some(named) { return (io.reader(named).read_all(), io.stat(named)) }

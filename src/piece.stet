@@ -1,6 +1,6 @@
 // A piece and its whole history, as the keyframes that the SVG plays. Only this module can add a
 // key, so the claims on Piece hold for everything that's drawn.
-import ./geometry { Box, Point, Radius, is_covered, passing_never_covers }
+import ./geometry { Box, Coordinate, Point, Radius, is_covered, passing_never_covers }
 
 pub const frames_per_second = 10
 
@@ -31,7 +31,8 @@ pub type Phase = falling | resting | gone
 // The piece is in `phase` until its next key, and moves to that key in a straight line.
 pub data Key { frame: Frame, pose: Pose, phase: Phase }
 
-pub data Stage { picture: Box, greeting: Box }
+// `ground` is the y of the ground's surface.
+pub data Stage { picture: Box, greeting: Box, ground: Coordinate }
 
 pub type Piece {
   pub readonly number: Size,  // which piece of the mix it is
@@ -48,6 +49,9 @@ pub type Piece {
   claim every i in 1..@keys.size {
     @stage.greeting.lets_pass(@keys[i - 1].pose.at, @keys[i].pose.at, @look.radius)
   }
+
+  // Its middle is never below the ground's surface. That goes for the straight steps between too.
+  claim every key in @keys { key.pose.at.y <= @stage.ground }
 
   // It starts out of sight, and it's only ever gone when it's out of sight.
   claim is_out_of_sight(@stage, @keys[0].pose.at, @look.radius)
@@ -155,6 +159,7 @@ test "a piece flies round the greeting, but not into it, and is gone once it's o
   stage = Stage {
     picture: Box { left: 0, top: 0, right: 1000, bottom: 1000 },
     greeting: Box { left: 400, top: 400, right: 600, bottom: 600 },
+    ground: 1000,
   }
 
   look = Look { kind: :flake, radius: 50, shade: 0 }

@@ -25,7 +25,7 @@ fn Bench.release(self, kind: Kind, x: Int, frame: Frame) -> Piece {
   picture = Box { left: 0, top: 0, right: @card.width, bottom: @card.height }
   look = Look { kind, radius: kind.smallest, shade: 0 }
   above = Pose { at: Point { x: x * pixel, y: -200 } }
-  Piece(0, look, Stage { picture, greeting: @card.greeting }, frame, above)
+  Piece(0, look, Stage { picture, greeting: @card.greeting, ground: @card.ground }, frame, above)
 }
 
 // Drops a piece straight down from `x`, long after the last one. Only the first `max_shed` pieces

@@ -5,6 +5,7 @@ fn falling(kind: Kind) -> Piece {
   stage = Stage {
     picture: Box { left: 0, top: 0, right: 2000, bottom: 2000 },
     greeting: Box { left: 700, top: 100, right: 900, bottom: 850 },
+    ground: 1000,
   }
 
   look = Look { kind, radius: kind.smallest, shade: 0 }

@@ -177,6 +177,7 @@ def audit(card, svg):
     x, y, width, height = (10 * card["greeting"][key] for key in ("x", "y", "width", "height"))
     greeting = (x, x + width), (y, y + height)
     picture = (0, 10 * card["width"]), (0, 10 * card["height"])
+    ground = 10 * (card["height"] - card["ground"])
 
     check_backdrop(card, root, named)
     check_lettering(card, named["greeting"], greeting)
@@ -187,6 +188,7 @@ def audit(card, svg):
         assert not enters(piece.steps[0][2], piece.steps[0][2], picture, piece.radius), "pops up"
         for start, end, a, b in piece.steps:
             assert not enters(a, b, greeting, piece.radius), f"covers the greeting at {start}"
+            assert max(a[1], b[1]) <= ground, f"sinks at {start}"
             if a == b and start > piece.released:
                 until = math.inf if end == piece.length else end
                 if enters(a, a, picture, piece.radius):
@@ -495,6 +497,8 @@ def check_the_audit():
     expect_fault("floats", card, with_flakes((105, 987), (105, 960)))  # a hair above another
     specks = with_flakes((105, 987)).replace('r="99"', 'r="99" fill="none"').replace('r="74"', 'r="9"')
     expect_fault("drawn in mid-air", card, specks)
+    expect_fault("sinks", card, with_flakes((1000, 1801)))
+    expect_fault("sinks", card, with_flakes((1000, 2100)))  # out by the bottom
     expect_fault("falls through", card, with_flakes((175, 1787)))
     expect_fault("share a seat", card, with_flakes((105, 987), (110, 987)))
     expect_fault("too steep", card, with_flakes((1000, 1787), (1000, 1761), (1000, 1735)))
