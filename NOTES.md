@@ -1,10 +1,6 @@
 # Notes
 
 ## Open questions
-- May a shed piece fall on through the ground? SPEC.md only asks that it's counted, so it does when
-  no pile can take it. That's rare, except at a branch that a drift has buried, which goes on
-  shedding: one lying on the ground drained a quarter of 3,000 flakes. A buried branch could stop
-  shedding instead, and then hold a deeper pile than other branches do.
 - Should a card be refused for its size? SPEC.md sets no limit, so none is, and the largest that's
   accepted would need some 70 GB of memory. No browser could play it.
 
@@ -17,6 +13,8 @@
    long as it rests.
 4. A pile that grows too steep sheds.
 5. The same card and seed always give me the same picture.
+6. Nothing ever sinks into the ground, whatever the card. A piece's middle is never below the
+   ground's surface, which is the card's bottom edge if `ground` is 0. So none leaves by the bottom.
 
 ## Other rules
 - A card whose branch, ledge or ground reaches into the greeting's box is refused. Touching its edge
@@ -44,7 +42,10 @@
   to land on a stack that's still changing.
 - A shed piece falls in front of the surface that it left, and of any pile that's as high as where
   it lay. So does one that the pile below can't take, because of the greeting or an avalanche that's
-  under way. It may then leave by the bottom of the picture.
+  under way.
+- A shed piece that no pile can take comes to rest on the ground itself, in front of whatever lies
+  there. It counts as resting, and stays for good. It's part of no pile, so nothing settles on it.
+  Rules 1 to 3 hold for it as for any other.
 - The film runs until the last piece is down, and then for four seconds more. In the last of those
   the pieces fade, and then it starts again.
 - Spaces at the ends of the greeting's lines are left out, and a run of them is drawn as one.

@@ -7,7 +7,7 @@ import ./flight { Flight, to_pixels }
 import ./geometry { Box, Point }
 import ./piece { Frame, Kind, Look, Piece, Pose, Stage, copies, frames_per_second }
 import ./piles { Lane, Piles, Shed, Spot, copies_shed }
-import ./stack { is_supported }
+import ./stack { fall_in_front, is_supported, lies_on_the_ground }
 import ./wind { Vector, Wind }
 
 // A piece that has found no clear release after this many tries is held back.
@@ -35,10 +35,12 @@ type Director {
   rng: random.Rng,
   piles: Piles,
   airborne: List<Airborne> = [],
+  in_front: List<Piece> = [],  // shed pieces that no pile took, and that rest on the ground
   gone: List<Piece> = [],
   rejected: Int = 0,
   held_back: List<Size> = [],
 }
+  claim every piece in @in_front { lies_on_the_ground(piece) }
   claim every piece in @gone { piece.latest().phase is :gone }
 
 // The pieces of a mix are numbered from 0.
@@ -55,6 +57,7 @@ spec fn copies_in_air(bodies: [Airborne], number: Int) -> Int {
 spec fn Director.copies(self, number: Int) -> Int {
   copies_in_air(@airborne, number)
     + @piles.copies(number)
+    + copies(@in_front, number)
     + copies(@gone, number)
     + @held_back.count(held => held == number)
 }
@@ -100,7 +103,7 @@ pub fn direct(card: Card) -> Outcome {
     now += 1
   }
 
-  pieces = director.piles.pieces() + take director.gone
+  pieces = director.piles.pieces() + take director.gone + take director.in_front
   Outcome { film: Film(stage, pieces), rejected: director.rejected, held_back: director.held_back }
 }
 
@@ -197,10 +200,16 @@ fn Director.step(edit self, take body: Airborne, edit moving: List<Airborne>) {
       if not carries_on { return @reject(cue, edit moving) }
     }
     // If a pile couldn't take it, it carries on down in front, by the way that was tried.
-    :shed => if not body.piece.fly_to(frame, pose) { panic("a shed piece's way down was tried") }
+    :shed => if not fall_in_front(edit body.piece, frame, pose) {
+      panic("a shed piece's way down was tried")
+    }
   }
 
-  if body.piece.latest().phase is :gone { @gone.push(take body.piece) } else { moving.push(body) }
+  match body.piece.latest().phase {
+    :falling => moving.push(body)
+    :resting => @in_front.push(take body.piece)
+    :gone => @gone.push(take body.piece)
+  }
 }
 
 // A piece that's blown straight back out would be counted without having been in the picture.
@@ -242,24 +251,24 @@ fn Director.land(edit self, spot: Spot, body: Airborne, edit moving: List<Airbor
 const shed_tries = 3
 const shed_speed = 45.0
 
-// Looks for a flight that misses the greeting even if it meets nothing until it's out of the
-// picture. Where it will really land depends on piles that are yet to be built.
+// Looks for a flight that misses the greeting even if it meets nothing until it's on the ground or
+// out of the picture. Where it will really land depends on piles that are yet to be built.
 fn clear_way_down(shed: Shed, wind: Wind, edit rng: random.Rng) -> Flight? {
   start = shed.piece.latest()
   push = Vector { x: F64(shed.side.step) * shed_speed, y: 0.0 }
   for _ in 0..shed_tries {
     flight = Flight(shed.piece.look.kind, start.frame, start.pose, push, edit rng)
-    if leaves_picture(shed.piece, flight, wind) { return flight }
+    if is_clear_to_the_end(shed.piece, flight, wind) { return flight }
   }
 
   none
 }
 
-fn leaves_picture(piece: Piece, flight: Flight, wind: Wind) -> Bool {
+fn is_clear_to_the_end(piece: Piece, flight: Flight, wind: Wind) -> Bool {
   var stand_in = copy piece, trial = copy flight
-  while stand_in.latest().phase is not :gone {
+  while stand_in.latest().phase is :falling {
     trial.step(wind)
-    if not stand_in.fly_to(trial.frame, trial.pose) { return false }
+    if not fall_in_front(edit stand_in, trial.frame, trial.pose) { return false }
   }
 
   true

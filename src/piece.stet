@@ -93,7 +93,7 @@ fn is_out_of_sight(stage: Stage, at: Point, radius: Radius) -> Bool {
 
 pub fn Piece.new(number: Size, look: Look, stage: Stage, frame: Frame, pose: Pose) -> Piece {
   require is_out_of_sight(stage, pose.at, look.radius)
-  require stage.greeting.lets_pass(pose.at, pose.at, look.radius)
+  require stage.greeting.lets_pass(pose.at, pose.at, look.radius), pose.at.y <= stage.ground
 
   Piece { number, look, stage, keys: [Key { frame, pose, phase: :falling }] }
 }
@@ -119,11 +119,11 @@ pub fn Piece.phase_at(self, frame: Frame) -> Phase? {
 }
 
 pub fn Piece.can_reach(self, to: Point) -> Bool {
-  @stage.greeting.lets_pass(@latest().pose.at, to, @look.radius)
+  @stage.greeting.lets_pass(@latest().pose.at, to, @look.radius) and to.y <= @stage.ground
 }
 
-// Adds a step through the air, and returns true, unless that would cover the greeting. A step that
-// ends out of sight is the piece's last.
+// Adds a step through the air, and returns true, unless that would cover the greeting or go into
+// the ground. A step that ends out of sight is the piece's last.
 pub fn Piece.fly_to(edit self, frame: Frame, pose: Pose) -> Bool {
   require @latest().phase is :falling, frame > @latest().frame, pose.at != @latest().pose.at
   claim result == (old self).can_reach(pose.at)
@@ -135,13 +135,14 @@ pub fn Piece.fly_to(edit self, frame: Frame, pose: Pose) -> Bool {
   true
 }
 
-// Adds a step that ends at rest, and returns true, unless that would cover the greeting.
-// package.stet lets only a Stack call this and `set_off`, so a piece can't rest anywhere else.
+// Adds a step that ends at rest, and returns true, unless that would cover the greeting or go into
+// the ground. package.stet lets only stack.stet call this and `set_off`, so a piece can't rest
+// anywhere else.
 pub fn Piece.come_to_rest(edit self, frame: Frame, pose: Pose) -> Bool {
   require @latest().phase is :falling, frame > @latest().frame, pose.at != @latest().pose.at
   claim result == (old self).can_reach(pose.at)
   claim if result { @keys == old @keys + [Key { frame, pose, phase: :resting }] }
-  claim @look == old @look and @number == old @number
+  claim @look == old @look and @number == old @number and @stage == old @stage
 
   if not @can_reach(pose.at) { return false }
   @keys.push(Key { frame, pose, phase: :resting })
@@ -155,7 +156,7 @@ pub fn Piece.set_off(edit self, frame: Frame) {
   @keys.push(Key { frame, pose: @latest().pose, phase: :falling })
 }
 
-test "a piece flies round the greeting, but not into it, and is gone once it's out of sight" {
+test "a piece flies round the greeting, but not into it or the ground, and is gone out of sight" {
   stage = Stage {
     picture: Box { left: 0, top: 0, right: 1000, bottom: 1000 },
     greeting: Box { left: 400, top: 400, right: 600, bottom: 600 },
@@ -167,7 +168,8 @@ test "a piece flies round the greeting, but not into it, and is gone once it's o
   expect not piece.fly_to(1, Pose { at: Point { x: 500, y: 351 } })
   expect not piece.fly_to(1, Pose { at: Point { x: 500, y: 900 } })
   expect piece.fly_to(1, Pose { at: Point { x: 650, y: 350 } })
-  expect piece.fly_to(2, Pose { at: Point { x: 650, y: 1049 } })
-  expect piece.fly_to(3, Pose { at: Point { x: 650, y: 1050 } })
+  expect not piece.fly_to(2, Pose { at: Point { x: 650, y: 1001 } })
+  expect piece.fly_to(2, Pose { at: Point { x: 1049, y: 1000 } })
+  expect piece.fly_to(3, Pose { at: Point { x: 1050, y: 1000 } })
   expect piece.keys.map(key => key.phase) == [:falling, :falling, :falling, :gone]
 }

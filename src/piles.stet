@@ -2,7 +2,7 @@
 import ./card { Card }
 import ./geometry { Point, pixel }
 import ./piece { Frame, Piece, Pose, copies }
-import ./stack { Stack, is_supported, supports_its_pieces }
+import ./stack { Stack, is_supported, lying, supports_its_pieces }
 import ./terrain { Perch, column_width, is_on_scenery, largest_step }
 
 // How far a piece that meets the side of a pile can tumble up onto it, in all and in one frame.
@@ -521,10 +521,4 @@ fn Landing.put(edit self, spot: Spot, take piece: Piece, frame: Frame, pose: Pos
   if not piece.stage.picture.holds(pose.at) { fail Refusal.no_room }
   @remember(spot)
   if not @columns[spot.column][spot.level].put(piece, frame, pose) { fail Refusal.covers_greeting }
-}
-
-// A leaf or a seed flattens out as it settles.
-fn lying(piece: Piece, pose: Pose, seat: Point) -> Pose {
-  face = if piece.look.kind is :leaf { 58 } else { pose.face }
-  Pose { at: seat, tilt: pose.tilt / 2, face, spin: pose.spin }
 }

@@ -1,7 +1,8 @@
-// The pieces that rest on one perch, one on top of another. A pile is a row of stacks.
+// The pieces that rest on one perch, one on top of another. A pile is a row of stacks. A piece
+// that no stack takes rests on the ground, by itself.
 import ./card { Card }
 import ./geometry { Coordinate, Point }
-import ./piece { Frame, Piece, Pose }
+import ./piece { Frame, Piece, Pose, Stage }
 import ./terrain { Perch, is_on_scenery }
 
 pub type Stack {
@@ -35,6 +36,12 @@ pub spec fn is_supported(piece: Piece, card: Card, others: [Piece]) -> Bool {
 
 pub spec fn lies_at(piece: Piece, perch: Perch) -> Bool {
   underside(piece) == perch.floor and (piece.latest().pose.at.x - perch.x).abs() <= 30
+}
+
+pub spec fn lies_on_the_ground(piece: Piece) -> Bool {
+  piece.latest().phase is :resting
+    and underside(piece) == piece.stage.ground
+    and piece.stage.picture.left <= piece.latest().pose.at.x <= piece.stage.picture.right
 }
 
 pub spec fn lies_on(piece: Piece, other: Piece) -> Bool {
@@ -105,4 +112,26 @@ pub fn Stack.lift(edit self, frame: Frame) -> Piece {
   piece.set_off(frame)
   @changed_at = frame
   piece
+}
+
+// Moves a shed piece on by a step that no pile has taken, and returns true, unless that would cover
+// the greeting. If it gets to the ground, it rests there, in front of the stacks and in none of
+// them.
+pub fn fall_in_front(edit piece: Piece, frame: Frame, pose: Pose) -> Bool {
+  claim piece.number == old piece.number
+  claim if result and piece.latest().phase is :resting { lies_on_the_ground(piece) }
+
+  Stage { picture, ground, .. } = piece.stage
+  y = ground - piece.look.kind.half_thickness
+  if pose.at.y < y { return piece.fly_to(frame, pose) }
+
+  // Like a stack, the ground takes a piece that's leaving by the side, and keeps it in the picture.
+  seat = Point { x: pose.at.x.clamp(picture.left, picture.right), y }
+  piece.come_to_rest(frame, lying(piece, pose, seat))
+}
+
+// A leaf or a seed flattens out as it settles.
+pub fn lying(piece: Piece, pose: Pose, seat: Point) -> Pose {
+  face = if piece.look.kind is :leaf { 58 } else { pose.face }
+  Pose { at: seat, tilt: pose.tilt / 2, face, spin: pose.spin }
 }

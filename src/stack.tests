@@ -51,3 +51,20 @@ test "two seeds touch, from whichever sides they come down on a stack" {
   (lower, upper) = (stack.pieces[0].latest().pose.at, stack.pieces[1].latest().pose.at)
   expect (F64(upper.x - lower.x) / 57.0).hypot(F64(upper.y - lower.y) / 29.0) <= 1.0
 }
+
+test "a piece that no stack takes falls as far as the ground, and rests there in the picture" {
+  kind = each(Kind.all)
+  (x, kept_to) = each((320, 320), (-30, 0), (-900, 0))
+  var piece = falling(kind)
+  y = 1000 - kind.half_thickness
+  expect fall_in_front(edit piece, 2, Pose { at: Point { x: 310, y: y - 1 } })
+  expect piece.latest().phase is :falling
+  expect fall_in_front(edit piece, 3, Pose { at: Point { x, y: each(y, 1500) } })
+  expect piece.latest().phase is :resting and piece.latest().pose.at == Point { x: kept_to, y }
+}
+
+test "but not where it would cover the greeting" {
+  var piece = falling(:seed)
+  expect not fall_in_front(edit piece, 2, Pose { at: Point { x: 800, y: 1100 } })
+  expect piece == falling(:seed)
+}

@@ -22,8 +22,9 @@ HALF_THICKNESS = {"samara": 12, "beech": 18, "maple": 18, "oak": 18, "puff": 13,
 # between two floors of one surface.
 STEEPEST, DEEPEST_ON_BRANCH, LARGEST_STEP = 66, 116, 60
 
-# A piece keeps still from `start` until `end`. It lies on the y of its `underside`.
-Rest = namedtuple("Rest", "start end column underside upper_side")
+# A piece keeps still from `start` until `end`. It lies on the y of its `underside`. It may be in
+# front of the stacks, and in none of them, if it has left a pile and now lies on the ground for good.
+Rest = namedtuple("Rest", "start end column underside upper_side may_be_in_front")
 
 
 def run(card, *options):
@@ -152,13 +153,17 @@ class Piece:
         points = pairs(group[0].get("values"))
         self.steps = list(zip(frames, frames[1:], points, points[1:]))
         self.released = next(start for start, _, a, b in self.steps if a != b)
-        stop = next(start for start, _, a, b in self.steps if a == b and start > self.released)
-        self.first_flight = [point for frame, point in zip(frames, points) if frame <= stop]
+        self.first_stop = next(start for start, _, a, b in self.steps if a == b and start > self.released)
+        self.first_flight = [point for frame, point in zip(frames, points) if frame <= self.first_stop]
 
-    def rest(self, start, end, at):
-        column = int(at[0] // COLUMN)
-        assert math.hypot(at[0] - middle(column), self.half_thickness) < self.radius, "doesn't touch"
-        return Rest(start, end, column, at[1] + self.half_thickness, at[1] - self.half_thickness)
+    def rest(self, start, end, at, width, ground):
+        assert 0 <= at[0] <= width, "rests outside the card"
+        column = int(min(at[0] // COLUMN, width // COLUMN - 1))
+        underside, upper_side = at[1] + self.half_thickness, at[1] - self.half_thickness
+        may_be_in_front = underside == ground and end == math.inf and start > self.first_stop
+        assert may_be_in_front or math.hypot(at[0] - middle(column), self.half_thickness) < self.radius, \
+            "doesn't touch"
+        return Rest(start, end, column, underside, upper_side, may_be_in_front)
 
 
 def middle(column):
@@ -192,7 +197,7 @@ def audit(card, svg):
             if a == b and start > piece.released:
                 until = math.inf if end == piece.length else end
                 if enters(a, a, picture, piece.radius):
-                    rests.append(piece.rest(start, until, a))
+                    rests.append(piece.rest(start, until, a, picture[0][1], ground))
                     if until == math.inf:
                         drawn = [[moved(point, piece.last_pose) for point in shape] for shape in shapes[piece.sprite]]
                         drawings.append((rests[-1], drawn))
@@ -337,10 +342,23 @@ def stacks_of(floors, rests):
     """For each column, maps each floor to the highest and the lowest y that its stack's top can be.
     They differ only if one stack has grown up past another, and the SVG can't say whose a piece is."""
     staying = defaultdict(list)
-    for rest in rests:
+    seats = Counter((column, floor) for column, found in enumerate(floors) for floor in found)
+
+    def add(rest):
         staying[rest.column, rest.underside].append(rest.upper_side)
-    seats = Counter((column, y) for (column, _), ys in staying.items() for y in ys)
-    seats.update((column, floor) for column, found in enumerate(floors) for floor in found)
+        seats[rest.column, rest.upper_side] += 1
+
+    def is_lain_on(rest):
+        return len(staying[rest.column, rest.upper_side]) > seats[rest.column, rest.upper_side]
+
+    for rest in rests:
+        if not rest.may_be_in_front:
+            add(rest)
+
+    # Of the others, one may be the bottom of the ground's stack, if nothing else is.
+    for rest in sorted(rests, key=lambda rest: (not is_lain_on(rest), rest.upper_side)):
+        if rest.may_be_in_front and not staying[rest.column, rest.underside]:
+            add(rest)
     assert all(len(ys) <= seats[place] for place, ys in staying.items()), "two pieces share a seat"
 
     def tops(column, floor):
@@ -501,6 +519,7 @@ def check_the_audit():
     expect_fault("sinks", card, with_flakes((1000, 2100)))  # out by the bottom
     expect_fault("falls through", card, with_flakes((175, 1787)))
     expect_fault("share a seat", card, with_flakes((105, 987), (110, 987)))
+    expect_fault("share a seat", card, with_flakes((1000, 1787), (1005, 1787)))  # though neither was shed
     expect_fault("too steep", card, with_flakes((1000, 1787), (1000, 1761), (1000, 1735)))
     expect_fault("too steep", card, with_flakes((600, 987), (670, 987), (670, 961), (670, 935)))  # at the end
 
