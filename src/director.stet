@@ -199,9 +199,14 @@ fn Director.step(edit self, take body: Airborne, edit moving: List<Airborne>) {
       carries_on = met is none and body.piece.fly_to(frame, pose) and not went_unseen(body.piece)
       if not carries_on { return @reject(cue, edit moving) }
     }
-    // If a pile couldn't take it, it carries on down in front, by the way that was tried.
-    :shed => if not fall_in_front(edit body.piece, frame, pose) {
-      panic("a shed piece's way down was tried")
+    :shed => {
+      // There's no later step in which to try the ground's stack, if another was in the way.
+      last = @piles.at_the_bottom(body.piece, pose.at, body.lane)
+      if last is some(spot) and last != met and @land(spot, body, edit moving) { return }
+
+      // If no pile could take it, it carries on down in front, by the way that was tried.
+      is_clear = fall_in_front(edit body.piece, frame, pose)
+      if not is_clear { panic("a shed piece's way down was tried") }
     }
   }
 

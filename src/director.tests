@@ -174,3 +174,26 @@ test "no snow sinks into the ground, and none is held back to stop it" {
   sunk = outcome.film.pieces.count(piece => piece.keys.any(key => key.pose.at.y > scene.ground))
   expect (sunk, outcome.held_back.size) == (0, 0)
 }
+
+// A flake that has been shed, and whose next step would take it from y = 223 into the ground.
+fn Director.nearly_down(edit self, frame: Frame) -> Airborne {
+  look = Look { kind: :flake, radius: 50, shade: 0 }
+  var piece = Piece(0, look, @stage, frame - 1, Pose { at: Point { x: 385, y: -50 } })
+  pose = Pose { at: Point { x: 385, y: 2230 } }
+  expect piece.fly_to(frame, pose)
+  flight = Flight(:flake, frame, pose, Vector { x: 0.0, y: 120.0 }, edit @rng)
+  Airborne { piece, flight, lane: :among_branches, origin: :shed }
+}
+
+test "a shed piece only rests in front if the ground's own stack can't take it either" {
+  scene = Card { ..plain_card(), ledges: [slab(0, 228, 70)] }
+  var rng = random.new(1), moving = List<Airborne>()
+  stage = Stage { picture: box(0, 0, 320, 240), greeting: scene.greeting, ground: scene.ground }
+  var director = Director { stage, wind: Wind(still_air, edit rng), rng, piles: Piles(scene) }
+
+  // Each stack that takes one is then too busy for the next, which comes earlier.
+  for frame in [20, 15, 10] { director.step(director.nearly_down(frame), edit moving) }
+  expect director.piles.pieces().map(piece => piece.latest().pose.at.y) == [2267, 2287]
+  expect director.in_front.map(piece => piece.latest().pose.at.y) == [2287]
+  expect moving.is_empty()
+}

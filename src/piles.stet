@@ -171,6 +171,15 @@ pub fn Piles.in_the_way(self, piece: Piece, to: Point, lane: Lane) -> Spot? {
   }
 }
 
+// Returns the ground's stack where a step to `to` ends, if the step goes right down to the ground.
+pub fn Piles.at_the_bottom(self, piece: Piece, to: Point, lane: Lane) -> Spot? {
+  column = @column_at(to.x)
+  level = @columns[column].size - 1
+  stack = @columns[column][level]
+  is_down = to.y + piece.look.kind.half_thickness >= stack.perch.floor
+  if is_down and lane.meets(stack) { Spot { column, level } } else { none }
+}
+
 // A piece that's partly out of the picture meets the column at the edge.
 fn Piles.column_at(self, x: Int) -> Int { (x / column_width).clamp(0, @columns.size - 1) }
 
