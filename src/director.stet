@@ -103,8 +103,9 @@ pub fn direct(card: Card) -> Outcome {
     now += 1
   }
 
-  pieces = director.piles.pieces() + take director.gone + take director.in_front
-  Outcome { film: Film(stage, pieces), rejected: director.rejected, held_back: director.held_back }
+  behind = director.piles.pieces() + take director.gone
+  film = Film(stage, behind, take director.in_front)
+  Outcome { film, rejected: director.rejected, held_back: director.held_back }
 }
 
 // Spreads each kind evenly over the card's seconds. The latest cue comes first.

@@ -10,12 +10,14 @@ pub type Film { pub readonly stage: Stage, pub readonly pieces: List<Piece> }
     piece.stage == stage and piece.latest().phase is not :falling
   }
 
-pub fn Film.new(stage: Stage, take pieces: List<Piece>) -> Film {
-  claim result.stage == stage and is_permutation(result.pieces, old pieces)
+// The pieces `in_front` are drawn over all those `behind`.
+pub fn Film.new(stage: Stage, take behind: List<Piece>, take in_front: List<Piece> = []) -> Film {
+  claim result.stage == stage and is_permutation(result.pieces, old behind + old in_front)
 
-  // What comes down later is drawn in front.
-  pieces.sort_by_int(piece => piece.latest().frame)
-  Film { stage, pieces }
+  // Within each of those, what comes down later is drawn in front.
+  behind.sort_by_int(piece => piece.latest().frame)
+  in_front.sort_by_int(piece => piece.latest().frame)
+  Film { stage, pieces: behind + in_front }
 }
 
 pub fn Film.length(self) -> Frame {

@@ -188,8 +188,8 @@ def audit(card, svg):
     check_lettering(card, named["greeting"], greeting)
 
     shapes = {name: filled_shapes(named[name]) for name in reaches}
-    rests, exits, drawings = [], [], []
-    for piece in pieces:
+    rests_by_piece, exits, drawings = [[] for _ in pieces], [], []
+    for piece, rests in zip(pieces, rests_by_piece):
         assert not enters(piece.steps[0][2], piece.steps[0][2], picture, piece.radius), "pops up"
         for start, end, a, b in piece.steps:
             assert not enters(a, b, greeting, piece.radius), f"covers the greeting at {start}"
@@ -205,8 +205,10 @@ def audit(card, svg):
                     assert until == math.inf, "comes back"
                     exits.append(start)
 
+    rests = [rest for rests in rests_by_piece for rest in rests]
     floors = [floors_at(card, middle(column)) for column in range(card["width"] * 10 // COLUMN)]
     check_support(floors, rests)
+    check_layers(rests_by_piece)
     check_touching(card, drawings)
     check_catching(card, floors, pieces)
     check_steepness(floors, rests)
@@ -290,6 +292,22 @@ def check_support(floors, rests):
         assert (rest.underside in floors[rest.column]
                 or any(under.start <= rest.start and rest.end <= under.end
                        for under in by_upper_side[rest.column, rest.underside])), f"floats: {rest}"
+
+
+def check_layers(rests_by_piece):
+    """A piece that finds its place on the ground taken is drawn over the pile that's there. A piece has
+    one layer for the whole film, so that leaves out any of the pile that end up in front themselves."""
+    taken = {(rest.column, rest.underside) for rests in rests_by_piece for rest in rests if not rest.may_be_in_front}
+    drawn_over = defaultdict(list)
+    for rests in filter(None, reversed(rests_by_piece)):
+        last = rests[-1]
+        if not last.may_be_in_front:
+            for rest in rests:
+                drawn_over[rest.column].append(rest)
+        elif (last.column, last.underside) in taken:
+            assert not any(over.start < last.start < over.end
+                           for column in range(last.column - 1, last.column + 2)
+                           for over in drawn_over[column]), f"is drawn behind the pile: {last}"
 
 
 def touch(first, second):
