@@ -197,3 +197,10 @@ test "a shed piece only rests in front if the ground's own stack can't take it e
   expect director.in_front.map(piece => piece.latest().pose.at.y) == [2287]
   expect moving.is_empty()
 }
+
+test "a drift goes on growing over a fallen branch" {
+  scene = card.parse(fallen_branch)
+  resting = direct(scene).film.pieces.filter(piece => piece.latest().phase is :resting)
+  highest = resting.map(piece => piece.latest().pose.at.y).min() else panic("some snow settles")
+  expect scene.ground - highest >= 40 * pixel
+}
