@@ -51,7 +51,7 @@ pub type Piles { columns: List<List<Stack>>, pub readonly card: ProofOnly<Card> 
   // Between landings, no pile is too steep.
   claim every spot: Spot { is_stable(@columns, spot) }
 
-// The numbers in these two are those of NOTES.md, and not the constants that the code goes by.
+// The numbers in these claims are those of NOTES.md, and not the constants that the code goes by.
 spec fn is_stable(columns: [List<Stack>], spot: Spot) -> Bool {
   if not has_spot(columns, spot) { return true }
   stack = columns[spot.column][spot.level]
@@ -71,6 +71,15 @@ spec fn is_gentle_toward(stack: Stack, neighbors: [Stack]) -> Bool {
     floor - stack.top() <= 66 or any other in neighbors {
       other.perch.floor > floor and other.top() - stack.top() <= 66
     }
+  }
+}
+
+// Whether a stack stands more than `depth` above its own floor, and above every pile from below.
+spec fn is_deeper_than(columns: [List<Stack>], spot: Spot, depth: Int) -> Bool {
+  if not has_spot(columns, spot) { return false }
+  stack = columns[spot.column][spot.level]
+  stack.perch.floor - stack.top() > depth and every other in columns[spot.column] {
+    if other.perch.floor > stack.perch.floor { other.top() - stack.top() > depth }
   }
 }
 
@@ -495,6 +504,8 @@ fn Landing.slide(edit self, from: Spot, onto: Spot, side: Side, after: Frame) {
 }
 
 fn Landing.spill(edit self, from: Spot, side: Side, after: Frame, launch: fn(Shed) -> Bool) {
+  // Nothing goes over the front of a pile that's shallow, or that a drift is holding up.
+  proved require if side is :front { is_deeper_than(@columns, from, 86) }
   claim only_unsettles(@columns, old @columns, from, from)
   claim if succeeds {
     every n: Int { @copies(n) == (old self).copies(n) }
