@@ -25,7 +25,8 @@
 - A stack takes nothing while an avalanche keeps it or its neighbors busy, so a mix that comes too
   thick for the piles is held back too. Nothing is released later than `seconds`.
 - A release that's tried again starts at the time when it was due. It's struck out if it would land
-  beside a pile that changes more than a second later, so no pile leans on pieces yet to come.
+  beside a pile that changes more than a second later, so no pile leans on pieces yet to come. A
+  branch's pile and a drift that buries it count as beside each other.
 - Pieces come in over the top, and at a side where the wind blows inward.
 - The scenery is flat. Pieces pass in front of sides, undersides and tops steeper than about 39°,
   and may miss a top that's under 7 pixels wide or a tenth of a pixel thick. The ground is in front
@@ -33,7 +34,9 @@
 - A piece may just miss the last few pixels at the end of a top.
 - Three in ten releases can be caught by a branch. A piece that has been shed always can.
 - A pile is too steep where it drops more than 6.6 pixels in 7, or is that deep at a ledge's end. On
-  a branch it's also too steep when it's over 11.6 pixels deep, and then sheds over the front.
+  a branch it's also too steep when it's over 11.6 pixels deep, and then sheds over the front, down
+  to 8.6. While a pile from below buries the branch, that depth is measured from that pile's top, so
+  a drift goes on growing over a branch. If the drift slides away, the branch sheds what's too deep.
 - Tops that are 7 pixels apart, and within 6 of each other's height, are one surface. A higher ledge
   or branch never holds a pile back: the pile grows up in front of it. A ledge's end that a pile
   from below has buried is measured from that pile.

@@ -23,6 +23,7 @@ const too_steep = 66
 const at_rest = 36
 
 // A branch is narrow, so a pile on it is also steep from front to back, once it's deeper than this.
+// Where a pile from below has buried the branch, the depth is measured from that pile.
 const branch_hold = 5 * pixel
 
 const slide_frames = 2
@@ -55,7 +56,7 @@ pub type Piles { columns: List<List<Stack>>, pub readonly card: ProofOnly<Card> 
 spec fn is_stable(columns: [List<Stack>], spot: Spot) -> Bool {
   if not has_spot(columns, spot) { return true }
   stack = columns[spot.column][spot.level]
-  (stack.perch.surface is not :branch or stack.perch.floor - stack.top() <= 116)
+  (stack.perch.surface is not :branch or not is_deeper_than(columns, spot, 116))
     and (spot.column == 0 or is_gentle_toward(stack, columns[spot.column - 1]))
     and (spot.column == columns.size - 1 or is_gentle_toward(stack, columns[spot.column + 1]))
 }
@@ -84,14 +85,20 @@ spec fn is_deeper_than(columns: [List<Stack>], spot: Spot, depth: Int) -> Bool {
 }
 
 // Whether a change to the stack at `changed` could make the one at `spot` too steep.
-spec fn is_near(spot: Spot, changed: Spot) -> Bool {
-  spot == changed or (spot.column - changed.column).abs() == 1
+spec fn is_near(columns: [List<Stack>], spot: Spot, changed: Spot) -> Bool {
+  spot == changed
+    or (spot.column - changed.column).abs() == 1
+    or (spot.column == changed.column and is_on_a_branch(columns, spot))
+}
+
+spec fn is_on_a_branch(columns: [List<Stack>], spot: Spot) -> Bool {
+  has_spot(columns, spot) and columns[spot.column][spot.level].perch.surface is :branch
 }
 
 spec fn only_unsettles(after: [List<Stack>], before: [List<Stack>], a: Spot, b: Spot) -> Bool {
   every spot: Spot {
     if is_stable(before, spot) {
-      is_stable(after, spot) or is_near(spot, a) or is_near(spot, b)
+      is_stable(after, spot) or is_near(after, spot, a) or is_near(after, spot, b)
     }
   }
 }
@@ -318,7 +325,7 @@ fn Landing.touch_down(edit self, spot: Spot, piece: Piece, frame: Frame, pose: P
 // Sheds from this stack, and from any others that become too steep, until none is. Nothing moves
 // until after `frame`.
 fn Landing.settle(edit self, start: Spot, frame: Frame, launch: fn(Shed) -> Bool) {
-  proved require every spot: Spot { is_stable(@columns, spot) or is_near(spot, start) }
+  proved require every spot: Spot { is_stable(@columns, spot) or is_near(@columns, spot, start) }
   claim if succeeds {
     every spot: Spot { is_stable(@columns, spot) }
   }
@@ -335,7 +342,7 @@ fn Landing.settle(edit self, start: Spot, frame: Frame, launch: fn(Shed) -> Bool
     side = @failing_side(spot) else continue
     while @slope(spot, side) is some(slope) and slope.drop > at_rest {
       invariant every other: Spot {
-        is_stable(@columns, other) or unsure.items().has(other) or is_near(other, spot)
+        is_stable(@columns, other) or unsure.items().has(other) or is_near(@columns, other, spot)
       }
 
       if slope.onto is some(next) {
@@ -351,12 +358,15 @@ fn Landing.settle(edit self, start: Spot, frame: Frame, launch: fn(Shed) -> Bool
 }
 
 // Whether any stack that has been changed is beside one that only took its shape after this frame.
-// Until then the film would show a pile that nothing had measured.
+// Until then the film would show a pile that nothing had measured. A branch's stack is measured
+// against those in its own column too.
 fn Landing.depends_on_change_after(self, frame: Int) -> Bool {
   for spot, _ in @before {
-    for column in [spot.column - 1, spot.column + 1] {
+    for column in spot.column - 1..=spot.column + 1 {
       neighbors = @columns.get(column) else continue
       for level, neighbor in neighbors {
+        has_branch = @at(spot).perch.surface is :branch or neighbor.perch.surface is :branch
+        if column == spot.column and not has_branch { continue }
         earlier = @before.get(Spot { column, level }) else neighbor
         if earlier.changed_at > frame and are_abreast(@at(spot), neighbor) { return true }
       }
@@ -374,7 +384,8 @@ fn are_abreast(a: Stack, b: Stack) -> Bool {
 // Lists the stacks that a change to this one may have made too steep.
 fn Landing.doubt(self, spot: Spot, edit unsure: Deque<Spot>) {
   claim every other: Spot {
-    if (old unsure).items().has(other) or (has_spot(@columns, other) and is_near(other, spot)) {
+    if (old unsure).items().has(other)
+        or (has_spot(@columns, other) and is_near(@columns, other, spot)) {
       unsure.items().has(other)
     }
   }
@@ -382,6 +393,7 @@ fn Landing.doubt(self, spot: Spot, edit unsure: Deque<Spot>) {
   unsure.push_back(spot)
   @doubt_column(spot.column - 1, edit unsure)
   @doubt_column(spot.column + 1, edit unsure)
+  @doubt_branches(spot.column, edit unsure)
 }
 
 fn Landing.doubt_column(self, column: Int, edit unsure: Deque<Spot>) {
@@ -400,6 +412,27 @@ fn Landing.doubt_column(self, column: Int, edit unsure: Deque<Spot>) {
     }
 
     unsure.push_back(Spot { column, level })
+  }
+}
+
+// A drift that has slid away may have left a branch's pile too deep.
+fn Landing.doubt_branches(self, column: Size, edit unsure: Deque<Spot>) {
+  claim every other: Spot {
+    if (old unsure).items().has(other)
+        or (is_on_a_branch(@columns, other) and other.column == column) {
+      unsure.items().has(other)
+    }
+  }
+
+  for level, stack in @columns[column] {
+    invariant every other: Spot {
+      if (old unsure).items().has(other)
+          or (is_on_a_branch(@columns, other) and other.column == column and other.level < level) {
+        unsure.items().has(other)
+      }
+    }
+
+    if stack.perch.surface is :branch { unsure.push_back(Spot { column, level }) }
   }
 }
 
@@ -423,7 +456,7 @@ fn Landing.failing_side(self, spot: Spot) -> Side? {
 }
 
 // How far a stack stands above what's on one side of it. With no stack to slide `onto`, that side
-// is an edge, and the drop is only measured to the stack's own floor.
+// is an edge, and the drop is only measured to the stack's own floor, or to a pile that buries it.
 data Slope { drop: Int, onto: Spot? }
 
 // Returns none if nothing can leave by that side. A pile is taken to go on past the card's edge.
@@ -436,13 +469,10 @@ fn Landing.slope(self, spot: Spot, side: Side) -> Slope? {
   stack = @at(spot)
   if stack.pieces.is_empty() { return none }
 
-  depth = stack.perch.floor - stack.top()
   if side is :front {
-    return if stack.perch.surface is :branch {
-      Slope { drop: depth - branch_hold, onto: none }
-    } else {
-      none
-    }
+    if stack.perch.surface is not :branch { return none }
+    depth = foot_of(stack, @columns[spot.column]) - stack.top()
+    return Slope { drop: depth - branch_hold, onto: none }
   }
 
   column = spot.column + side.step
@@ -450,10 +480,20 @@ fn Landing.slope(self, spot: Spot, side: Side) -> Slope? {
   level = downhill_from(stack, neighbors)
   next_top = neighbors[level].top()
   if next_top > stack.perch.floor + largest_step {
-    Slope { drop: depth, onto: none }
+    Slope { drop: stack.perch.floor - stack.top(), onto: none }
   } else {
     Slope { drop: next_top - stack.top(), onto: Spot { column, level } }
   }
+}
+
+// The y where a stack comes clear: its floor, or the top of a pile from below that has buried that.
+fn foot_of(stack: Stack, column: [Stack]) -> Int {
+  var foot: Int = stack.perch.floor
+  for other in column {
+    if other.perch.floor > stack.perch.floor { foot = min(foot, other.top()) }
+  }
+
+  foot
 }
 
 // Chooses the stack in the next column that this one has to lean on: the lowest of those that carry

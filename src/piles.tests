@@ -94,7 +94,7 @@ test "whatever lands, no pile is left too steep and no piece is lost" (
       for i in 1..row.size { expect (row[i] - row[i - 1]).abs() <= 66 }
     }
 
-    expect branch.all(depth => depth <= 116)
+    for i, depth in branch { expect depth - beyond[30 + i] <= 116 }
     expect bench.piles.pieces().size + bench.shed.size == landed
   }
 }
@@ -147,9 +147,12 @@ fn Bench.under(self, shed: Shed) -> Stack? {
   @piles.columns[spot.column][spot.level]
 }
 
+// Nothing can slide on this card, so no drift rises around a branch by itself.
+fn one_column(scenery: Str) -> Card { Card { ..scene_with(scenery), width: column_width } }
+
 test "the ground catches what a branch that's lying on it sheds" {
-  var bench = Bench(scene_with(`"branches": [[[70, 175], [210, 175], [210, 180], [70, 180]]]`))
-  while bench.shed.is_empty() { bench.drop(:flake, 140) }
+  var bench = Bench(one_column(`"branches": [[[0, 175], [210, 175], [210, 180], [0, 180]]]`))
+  while bench.shed.is_empty() { bench.drop(:flake, 3) }
   expect bench.under(bench.shed[0])?.perch.surface == :ground
 }
 
@@ -180,6 +183,43 @@ test "a shed piece is caught by any other surface whose pile is lower, and by no
         } else {
           expect lower.size <= 1 and lower.all(stack => stack.perch.surface is not :ground)
         }
+      }
+    }
+  }
+}
+
+// Lands a flake on one stack, whatever is in front of it.
+fn Bench.drop_on(edit self, spot: Spot) {
+  @frame += 1000
+  to = Point { x: @piles.columns[spot.column][spot.level].perch.x, y: 2000 }
+  piece = @release(:flake, to.x / pixel, @frame)
+  @shed.append(@piles.land(spot, piece, @frame + 1, Pose { at: to }, _ => true))
+}
+
+test "a branch sheds at 11.6 pixels deep, measured from any drift that has buried it" {
+  var bench = Bench(one_column(`"branches": [[[0, 170], [210, 170], [210, 172], [0, 172]]]`))
+  (branch, ground) = (Spot { column: 0, level: 0 }, Spot { column: 0, level: 1 })
+  drift = each(0..20)
+  for _ in 0..drift { bench.drop_on(ground) }
+
+  // The branch is 10 pixels up, and each flake is 2.6 thick.
+  buried = max(26 * drift - 100, 0)
+  for _ in 0..(buried + 116) / 26 { bench.drop_on(branch) }
+  expect bench.shed.is_empty()
+  bench.drop_on(branch)
+  expect bench.shed.size > 0 and 60 < bench.depths(170)[0] - buried <= 86
+}
+
+test "as a drift rises and slides away, no branch holds more than 11.6 pixels above it" (
+  height: Height,
+  drops: List<(Bool, u8)>,
+) {
+  var bench = Bench(scene_with("\"branches\": [{slab(height)}]"))
+  for (is_on_branch, x) in drops.first_items(12) {
+    for _ in 0..20 {
+      bench.drop_on(Spot { column: 13 + Int(x) % 4, level: Int(not is_on_branch) })
+      for column in bench.piles.columns[10..20] {
+        expect min(column[0].perch.floor, column[1].top()) - column[0].top() <= 116
       }
     }
   }
@@ -217,6 +257,16 @@ test "a stack can't lean on neighbors that only arrive a minute later" {
   }
 
   expect bench.depths(180)[3] <= 66
+}
+
+test "nor can a branch's pile be held up by a drift that only arrives a minute later" {
+  var bench = Bench(one_column(`"branches": [[[0, 170], [210, 170], [210, 172], [0, 172]]]`))
+  for _ in 0..10 { bench.drop_on(Spot { column: 0, level: 1 }) }
+  for frame in 100..106 {
+    bench.drop_at(frame, 3) catch _ {}
+  }
+
+  expect bench.depths(170)[0] <= 116
 }
 
 test "nothing moves before the landing that sets it off" {

@@ -390,17 +390,18 @@ def stacks_of(floors, rests):
 
 
 def steep_stacks(floors, rests):
+    def foot(floor, others):
+        """At a surface's end or a branch's front, there's only its floor, or a pile that has risen past it."""
+        return min([floor] + [high for low, (high, _) in others.items() if low > floor])
+
     stacks = stacks_of(floors, rests)
     for column, found in enumerate(stacks):
         for floor, (_, top) in found.items():
-            if floors[column][floor] == "branches" and floor - top > DEEPEST_ON_BRANCH:
+            if floors[column][floor] == "branches" and foot(floor, found) - top > DEEPEST_ON_BRANCH:
                 yield column, floor, top
             for beside in stacks[max(column - 1, 0):column] + stacks[column + 1:column + 2]:
                 joined = [high for low, (high, _) in beside.items() if abs(low - floor) <= LARGEST_STEP]
-
-                # Where the surface ends, there's only its own floor, or a pile that has risen past it.
-                end = min([floor] + [high for low, (high, _) in beside.items() if low > floor])
-                if max(joined or [end]) - top > STEEPEST:
+                if max(joined or [foot(floor, beside)]) - top > STEEPEST:
                     yield column, floor, top
 
 
