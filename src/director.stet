@@ -7,7 +7,7 @@ import ./flight { Flight, to_pixels }
 import ./geometry { Box, Point }
 import ./piece { Frame, Kind, Look, Piece, Pose, Stage, copies, frames_per_second }
 import ./piles { Lane, Piles, Shed, Spot, copies_shed }
-import ./stack { fall_in_front, is_supported, lies_on_the_ground }
+import ./stack { fall_in_front, is_supported, lies_on_the_ground, the_ground_supports }
 import ./wind { Vector, Wind }
 
 // A piece that has found no clear release after this many tries is held back.
@@ -105,6 +105,12 @@ pub fn direct(card: Card) -> Outcome {
 
   behind = director.piles.pieces() + take director.gone
   film = Film(stage, behind, take director.in_front)
+  prove every piece in film.pieces {
+    if lies_on_the_ground(piece) { is_supported(piece, card, film.pieces) }
+  } by {
+    the_ground_supports(piece, card, film.pieces)
+  }
+
   Outcome { film, rejected: director.rejected, held_back: director.held_back }
 }
 

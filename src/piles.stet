@@ -466,6 +466,10 @@ fn Landing.slope(self, spot: Spot, side: Side) -> Slope? {
       or is_gentle_toward(@at(spot), @columns[spot.column + side.step])
   }
 
+  claim if side is :front and result is some(slope) and slope.drop > at_rest {
+    is_deeper_than(@columns, spot, 86)
+  }
+
   stack = @at(spot)
   if stack.pieces.is_empty() { return none }
 
@@ -488,6 +492,10 @@ fn Landing.slope(self, spot: Spot, side: Side) -> Slope? {
 
 // The y where a stack comes clear: its floor, or the top of a pile from below that has buried that.
 fn foot_of(stack: Stack, column: [Stack]) -> Int {
+  claim result <= stack.perch.floor and every other in column {
+    if other.perch.floor > stack.perch.floor { result <= other.top() }
+  }
+
   var foot: Int = stack.perch.floor
   for other in column {
     if other.perch.floor > stack.perch.floor { foot = min(foot, other.top()) }

@@ -60,6 +60,14 @@ pub proof fn supports_its_pieces(stack: Stack, card: Card, all: [Piece]) {
   }
 }
 
+pub proof fn the_ground_supports(piece: Piece, card: Card, others: [Piece]) {
+  require lies_on_the_ground(piece), piece.stage.ground == card.ground
+  claim is_supported(piece, card, others)
+
+  perch = Perch { x: piece.latest().pose.at.x, floor: card.ground, surface: :ground }
+  prove is_on_scenery(card, perch) and lies_at(piece, perch)
+}
+
 pub fn Stack.new(perch: Perch) -> Stack { Stack { perch } }
 
 pub spec fn Stack.copies(self, number: Int) -> Int {
