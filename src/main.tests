@@ -93,3 +93,36 @@ test "--counts accounts for every piece at each second" with scenarios {
     expect lines[lines.size - 1].starts_with("9 released, 0 held back, ")
   })
 }
+
+fn card_of(size: Str, mix: Str) -> Text {
+  greeting = `{"text": "Happy holidays", "x": 250, "y": 150, "width": 300, "height": 100}`
+  "\{{size} \"greeting\": {greeting}, \"mix\": \{{mix}\}\}"
+}
+
+test "a card that's too large is refused, with the most pieces that it could have" with scenarios {
+  (size, mix, message) = each(
+    (
+      `"height": 10000,`,
+      `"seeds": 1, "leaves": 1000, "flakes": 1000`,
+      "the mix has 2001 pieces, but a card 10000 pixels high can have at most 2000",
+    ),
+    (
+      "",
+      `"flakes": 35715`,
+      "the mix has 35715 pieces, but a card 560 pixels high can have at most 35714",
+    ),
+    (
+      `"width": 10000, "height": 9999,`,
+      `"seeds": 100000, "leaves": 100000, "flakes": 100000`,
+      "the mix has 300000 pieces, but a card 9999 pixels high can have at most 2000",
+    ),
+  )
+
+  with_tool(() => {
+    for options in ["", " --counts", " -o out.svg", " -o card"] {
+      expect run_command("-{options}", input: card_of(size, mix)) == refusal("-: {message}")
+    }
+
+    expect read_file("out.svg") is none and read_file("card") == small_card
+  })
+}

@@ -65,3 +65,17 @@ sed -e 's/"flakes": 1200/"flakes": 20000/' -e 's/"seconds": 26/"seconds": 3600/'
   "$cards/winter.json" > long.json
 expect_exit 0 "$PROGRAM" long.json --counts
 expect_text out '20024 released, 0 held back'
+
+# The most pieces that the tallest card can have, and one more.
+tall_card() {
+  echo '{"height": 10000, "mix": {"seeds": '"$1"', "leaves": 1000, "flakes": 1000},
+    "greeting": {"text": "Happy holidays", "x": 250, "y": 150, "width": 300, "height": 100}}'
+}
+
+tall_card 0 | expect_exit 0 "$PROGRAM" - -o tall.svg
+[ ! -s out ]
+[ "$(grep -c '<use ' tall.svg)" = 2000 ]
+cp tall.svg earlier.svg
+tall_card 1 | expect_exit 2 "$PROGRAM" - -o tall.svg
+expect_text err 'at most 2000'
+cmp tall.svg earlier.svg
