@@ -42,6 +42,11 @@ claim before backdrop.document(drawn, _) {
   last card.parse returned given and drawn.ground == given.ground
 }
 
+// No work starts on a card whose pieces, times its height in pixels, come to over 20,000,000.
+claim before director.direct(wanted) {
+  (wanted.mix.seeds + wanted.mix.leaves + wanted.mix.flakes) * wanted.height <= 20_000_000 * 10
+}
+
 // Returns the card's description, and the file that held it, unless it came down a pipe.
 fn read_source(path: Path?) -> (List<u8>, io.Stat?) {
   if path is some(named) { return (io.reader(named).read_all(), io.stat(named)) }
