@@ -1,8 +1,7 @@
 # Notes
 
 ## Open questions
-- Should a card be refused for its size? SPEC.md sets no limit, so none is, and the largest that's
-  accepted would need some 70 GB of memory. No browser could play it.
+None.
 
 ## Rules that must always hold
 1. Nothing ever covers any part of my greeting's box: not a falling piece, not a pile, and not a
@@ -52,4 +51,6 @@
 - The film runs until the last piece is down, and then for four seconds more. In the last of those
   the pieces fade, and then it starts again.
 - Spaces at the ends of the greeting's lines are left out, and a run of them is drawn as one.
+- A count over 100,000 is refused by its own limit, before the card's size is looked at. So that
+  message doesn't give the most pieces for the card's height.
 - An unknown field in a card is an error, and so is an output file that's the card itself.

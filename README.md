@@ -32,7 +32,7 @@ A card is a JSON file, or `-` for standard input. Lengths are in pixels, from th
 | Field | What it gives | Default |
 |-|-|-|
 | `greeting` | The `text`, and the protected box that it's fitted into | required |
-| `mix` | How many `seeds`, `leaves` and `flakes`, up to 100,000 of each | required |
+| `mix` | How many `seeds`, `leaves` and `flakes`, up to 100,000 of each, and see below | required |
 | `width`, `height` | The card's size, up to 10,000 | 800, 560 |
 | `ledges` | Closed outlines, each a list of `[x, y]`. Their tops catch whatever falls on them | none |
 | `branches` | The same, but they catch only some of it, and hold shallower piles | none |
@@ -41,6 +41,10 @@ A card is a JSON file, or `-` for standard input. Lengths are in pixels, from th
 | `seconds` | How long pieces go on being released, up to 3,600 | 20 |
 | `seed` | Chooses the gusts and the releases | 1 |
 | `theme` | `dusk`, `night` or `dawn` | `dusk` |
+
+A card is refused if the pieces in its mix, all kinds together, times its height in pixels, come to
+more than 20,000,000. So a card 560 high can have 35,714 pieces, and one 10,000 high can have 2,000.
+The message says how many, and nothing is written.
 
 A thousand pieces take a tenth of a second and about 1.5 MB, and many more than that will be slow in
 a browser. 60,000 on the winter card took 8 s and 500 MB of memory, and 300,000 took 150 s. Memory

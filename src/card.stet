@@ -13,6 +13,10 @@ pub type Count = Int where 0 <= it <= 100_000
 pub type Breeze = Int where -1000 <= it <= 1000
 pub type Strength = Int where 0 <= it <= 1000
 
+// The most that a mix's pieces, times the card's height in pixels, may come to. Memory and the size
+// of the file grow with both.
+const most_falling = 20_000_000
+
 type Message = Text where is_printable(it), "can't hold control characters, apart from \\n"
 
 pub type Theme = dusk | night | dawn
@@ -83,6 +87,11 @@ pub fn parse(source: [u8]) -> Card {
       and every outline in result.branches + result.ledges { not result.greeting.overlaps(outline) }
   }
 
+  // It isn't too large to play.
+  claim if succeeds {
+    (result.mix.seeds + result.mix.leaves + result.mix.flakes) * result.height <= 20_000_000 * 10
+  }
+
   file = json.decode_strict<CardFile>(source) catch e { fail BadCard { message: "{e}" } }
   GreetingFile { text, x, y, width, height } = file.greeting
   if x + width > file.width or y + height > file.height {
@@ -93,6 +102,7 @@ pub fn parse(source: [u8]) -> Card {
     fail BadCard { message: "the ground overlaps the greeting's box" }
   }
 
+  check_size(file.mix, file.height)
   greeting = Box {
     left: x * pixel,
     top: y * pixel,
@@ -113,6 +123,17 @@ pub fn parse(source: [u8]) -> Card {
     seconds: file.seconds,
     seed: file.seed,
     theme: file.theme,
+  }
+}
+
+fn check_size(mix: Mix, height: Side) {
+  claim fails == ((mix.seeds + mix.leaves + mix.flakes) * height > 20_000_000)
+
+  pieces = mix.seeds + mix.leaves + mix.flakes
+  most = most_falling / height
+  if pieces > most {
+    limit = "a card {height} pixels high can have at most {most}"
+    fail BadCard { message: "the mix has {pieces} pieces, but {limit}" }
   }
 }
 

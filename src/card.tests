@@ -29,6 +29,18 @@ test "the greeting's box has to be inside the card" {
   expect complaint(`"width": 299`) == "the greeting's box isn't inside the card"
 }
 
+test "a mix's pieces, times the card's height, may come to 20,000,000 and no more" {
+  (height, most) = each((200, 100_000), (560, 35_714), (9999, 2000), (10_000, 2000))
+  extra = each(0, 1)
+  mix = "\"seeds\": {extra}, \"leaves\": 1000, \"flakes\": {most - 1000}"
+  _ = parse("\{{hello}, \"height\": {height}, \"mix\": \{{mix}\}\}") catch e {
+    expect extra == 1 and e.message.ends_with("can have at most {most}")
+    return
+  }
+
+  expect extra == 0
+}
+
 test "a mistake is named" {
   expect complaint(`"ledgs": []`).contains("ledgs")
   expect complaint(`"seconds": 0`).contains("seconds")
