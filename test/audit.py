@@ -483,6 +483,44 @@ def tall_card(rng):
     }
 
 
+def low_card(rng):
+    """A greeting on the ground under a shelf, and scenery beside it that a drift will bury."""
+    width, height, depth = rng.randint(120, 260), rng.randint(90, 200), rng.choice([0, 5, 24])
+    ground, left = height - depth, rng.choice([0, 2, 30])
+
+    def slab():
+        start, end = sorted(rng.sample(range(left + 30, width + 20), 2))
+        first, last = (ground - rng.choice([0.1, 1, 3, 6, 10, 20]) for _ in range(2))
+        return [[start, first], [end, last], [end, last + 2], [start, first + 2]]
+
+    shelf = [[left - 8, ground - 36], [left + 38, ground - 36], [left + 30, ground - 30], [left, ground - 30]]
+    return {
+        "width": width, "height": height, "ground": depth,
+        "greeting": {"text": "Joy", "x": left, "y": ground - 30, "width": 30, "height": 30},
+        "ledges": [shelf, slab()],
+        "branches": [slab(), slab()],
+        "mix": {"seeds": rng.randint(0, 60), "leaves": rng.randint(0, 150), "flakes": rng.randint(0, 700)},
+        "wind": {"breeze": rng.choice([-300, -40, 0, 40]), "gusts": rng.choice([0, 70, 400, 1000])},
+        "seconds": rng.choice([1, 8, 20]), "seed": rng.getrandbits(40),
+    }
+
+
+def shelf_card(depth):
+    top = 240 - depth
+    return {
+        "width": 400, "height": 300, "ground": depth, "theme": "night", "mix": {"flakes": 2000},
+        "greeting": {"text": "Noel", "x": 140, "y": top, "width": 120, "height": 60},
+        "ledges": [[[120, top - 10], [280, top - 10], [280, top], [120, top]]], "branches": [],
+    }
+
+
+FALLEN_BRANCH = {
+    "width": 800, "height": 560, "ground": 24, "theme": "night", "mix": {"flakes": 3000},
+    "greeting": {"text": "Happy holidays", "x": 250, "y": 150, "width": 300, "height": 100},
+    "ledges": [], "branches": [[[0, 530], [800, 530], [800, 538], [0, 538]]],
+}
+
+
 def expect_fault(complaint, card, svg):
     try:
         audit(card, svg)
@@ -549,6 +587,10 @@ assert examples
 for example in examples:
     card = json.loads(example.read_text())
     assert audit(card, run(card)) > 0, f"nothing in {example.name} is shed"
+    assert " 0 held back" in run(card, "--counts"), f"{example.name} holds pieces back"
+
+for card in FALLEN_BRANCH, shelf_card(24), shelf_card(0):
+    audit(card, run(card))
 
 # The last four once had a piece that stopped in mid-air.
 for seed in [*range(25), 315, 509, 596, 897]:
@@ -556,7 +598,7 @@ for seed in [*range(25), 315, 509, 596, 897]:
     card = random_card(random.Random(seed))
     audit(card, run(card))
 
-for make_card, count in (roofed_card, 12), (tall_card, 6):
+for make_card, count in (roofed_card, 12), (tall_card, 6), (low_card, 12):
     for seed in range(count):
         print(make_card.__name__, seed)
         card = make_card(random.Random(seed))
