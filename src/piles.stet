@@ -466,6 +466,10 @@ fn Landing.slope(self, spot: Spot, side: Side) -> Slope? {
       or is_gentle_toward(@at(spot), @columns[spot.column + side.step])
   }
 
+  claim if side is :front and is_on_a_branch(@columns, spot) {
+    (result is some(slope) and slope.drop > too_steep) or not is_deeper_than(@columns, spot, 116)
+  }
+
   claim if side is :front and result is some(slope) and slope.drop > at_rest {
     is_deeper_than(@columns, spot, 86)
   }
