@@ -47,7 +47,8 @@ None.
   under way.
 - A shed piece that no pile can take comes to rest on the ground itself, in front of whatever lies
   there. It counts as resting, and stays for good. It's part of no pile, so nothing settles on it.
-  Rules 1 to 3 hold for it as for any other.
+  Rules 1 to 3 hold for it as for any other. It's drawn over the piles, even what lands on them
+  later. If it gets down as it's leaving by the side, it rests at the card's edge.
 - The film runs until the last piece is down, and then for four seconds more. In the last of those
   the pieces fade, and then it starts again.
 - Spaces at the ends of the greeting's lines are left out, and a run of them is drawn as one.

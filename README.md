@@ -47,9 +47,11 @@ more than 20,000,000. So a card 560 high can have 35,714 pieces, and one 10,000 
 The message says how many, and nothing is written.
 
 A thousand pieces take a tenth of a second and about 1.5 MB, and many more than that will be slow in
-a browser. 60,000 on the winter card took 8 s and 500 MB of memory, and 300,000 took 150 s. Memory
-also grows with the length of the fall: 3,000 flakes on a card 10,000 high took 730 MB. Hundreds of
-ledges above one another are slow too: 1,000 flakes took 5 s on 500 of them, and 165 s on 2,000.
+a browser. At the limit, 35,714 on the winter card took 4 s and 330 MB of memory. On a card 10,000
+wide they took 680 MB, and made a file of 83 MB. 2,000 flakes on a card 10,000 square took 3 s and
+490 MB. A card that fills up is slow, since each piece that's held back is tried 200 times: 300,000
+on a card 66 high took 55 s. So are hundreds of ledges above one another: 1,000 flakes took 5 to 20 s
+on 500 of them, and minutes on 2,000.
 
 ## What's proved, and what isn't
 
@@ -69,6 +71,18 @@ drawing fits in its disc, that the still picture is the film's last, and that th
 the box. A card is proved to be refused if its ground reaches into the box, or an outline is found
 to. Finding that is only tested, against a plain model.
 
+**The ground.** Proved:
+- The ground that the pieces keep out of is the one in the card's JSON, and the backdrop is given the
+  same one. It's never below the card's bottom edge.
+- No piece's middle is below its surface at any keyframe, of the piece's own or of those that are
+  written. A piece goes straight from each to the next, so none sinks or leaves by the bottom.
+
+That stops at the numbers too. It's only tested that a shed piece rests in front of the piles just
+when none can take it, that it's drawn over them, and that pieces aren't held back instead.
+
+**The size.** Proved: no film is started for a card that's over the limit, and the check of the size
+refuses only those. The message, the exit code and that nothing is written are only tested.
+
 **The counts.** Proved:
 - Each piece of the mix is in the film exactly once, or else was held back, and there are no others.
 - A piece starts out of sight, moves while it's falling, keeps still while it rests, and is only
@@ -87,30 +101,35 @@ that the SVG draws each one once, and that `--counts` prints the right table.
   there no later. Each is within 3 pixels of the stack's middle. Only the top one can leave.
 - In the film's last picture, each piece that isn't gone lies on such a floor, or on another of the
   film's pieces.
+- A piece that rests in front of the piles lies on the ground, between the card's sides.
 
-The compiler lets only a stack start or end a rest. It's only tested that no other shape hides a
-floor, that no top is overlooked, that a ledge stops each new piece that comes down on it, that a
+The compiler lets only src/stack.stet start or end a rest. It's only tested that no other shape hides
+a floor, that no top is overlooked, that a ledge stops each new piece that comes down on it, that a
 lower pile catches a shed one, and that in the last picture each drawing touches what it lies on.
 
 **Shedding.** Proved:
 - Once a landing's avalanche has played out, no pile is too steep, as NOTES.md defines that: on a
   level or sloping ledge, at its end, on a branch or on the ground. It may be during the avalanche.
+- Nothing goes over the front of a pile unless it stands more than 8.6 pixels above its floor, and
+  above any drift that has buried that.
 - A landing sets nothing moving until after the frame in which the piece meets the pile.
 - A landing that's refused, at any point of its avalanche, leaves the piles exactly as they were.
 
 Landings aren't worked out in the order that they're seen, so the first of those says how the piles
 end up, and not how they look at each frame. It's only tested that none stands too steep for two
-seconds of the film. Refusing every landing would keep all three, so tests show that pieces do land,
-slide and spill.
+seconds of the film. Refusing every landing would keep all four, so tests show that pieces do land,
+slide and spill, that a branch holds its full depth, and that a drift grows over a fallen one.
 
 **The same picture each time.** The compiler checks that making it uses no clock, no outside random
 numbers and no other input than the card. That a seed repeats is tested too.
 
 **Checked on every run,** with a panic if it fails: all of a film's pieces were kept out of the
-film's own box, none is left in the air, no drawing is stretched, each step of a flight moves, and a
-shed piece's way down is still clear. So is the size of the greeting's font, which browsers limit.
+film's own box and ground, none starts below the ground or is left in the air, no drawing is
+stretched, each step of a flight moves, and a shed piece's way down is still clear of both. So is the
+size of the greeting's font, which browsers limit.
 
 How the pieces move is only tested. test/audit.py reads finished SVGs as a viewer would, for the
-example cards and 47 random ones. It checks the box, the still picture, the lettering, the scenery,
-the support of every rest, that ledges catch, the steepness of the piles and the counts. It also
-spoils an SVG in 21 ways, and has to notice each.
+example cards, three with deep snow and 59 random ones. It checks the box, the ground, the still
+picture, the lettering, the scenery, the support of every rest, what's drawn in front, that ledges
+catch, the steepness of the piles and the counts. It also spoils an SVG in 24 ways, and has to notice
+each.
