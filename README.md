@@ -50,8 +50,8 @@ A thousand pieces take a tenth of a second and about 1.5 MB, and many more than 
 a browser. At the limit, 35,714 on the winter card took 4 s and 330 MB of memory. On a card 10,000
 wide they took 680 MB, and made a file of 83 MB. 2,000 flakes on a card 10,000 square took 3 s and
 490 MB. A card that fills up is slow, since each piece that's held back is tried 200 times: 300,000
-on a card 66 high took 55 s. So are hundreds of ledges above one another: 1,000 flakes took 5 to 20 s
-on 500 of them, and minutes on 2,000.
+on a card 66 high took 55 s. So are hundreds of ledges above one another: 1,000 flakes took 5 to 20
+s on 500 of them, and minutes on 2,000.
 
 ## What's proved, and what isn't
 
@@ -72,8 +72,8 @@ the box. A card is proved to be refused if its ground reaches into the box, or a
 to. Finding that is only tested, against a plain model.
 
 **The ground.** Proved:
-- The ground that the pieces keep out of is the one in the card's JSON, and the backdrop is given the
-  same one. It's never below the card's bottom edge.
+- The ground that the pieces keep out of is the one in the card's JSON, and the backdrop is given
+  the same one. It's never below the card's bottom edge.
 - No piece's middle is below its surface at any keyframe, of the piece's own or of those that are
   written. A piece goes straight from each to the next, so none sinks or leaves by the bottom.
 
@@ -103,9 +103,10 @@ that the SVG draws each one once, and that `--counts` prints the right table.
   film's pieces.
 - A piece that rests in front of the piles lies on the ground, between the card's sides.
 
-The compiler lets only src/stack.stet start or end a rest. It's only tested that no other shape hides
-a floor, that no top is overlooked, that a ledge stops each new piece that comes down on it, that a
-lower pile catches a shed one, and that in the last picture each drawing touches what it lies on.
+The compiler lets only src/stack.stet start or end a rest. It's only tested that no other shape
+hides a floor, that no top is overlooked, that a ledge stops each new piece that comes down on it,
+that a lower pile catches a shed one, and that in the last picture each drawing touches what it lies
+on.
 
 **Shedding.** Proved:
 - Once a landing's avalanche has played out, no pile is too steep, as NOTES.md defines that: on a
@@ -125,11 +126,11 @@ numbers and no other input than the card. That a seed repeats is tested too.
 
 **Checked on every run,** with a panic if it fails: all of a film's pieces were kept out of the
 film's own box and ground, none starts below the ground or is left in the air, no drawing is
-stretched, each step of a flight moves, and a shed piece's way down is still clear of both. So is the
-size of the greeting's font, which browsers limit.
+stretched, each step of a flight moves, and a shed piece's way down is still clear of both. So is
+the size of the greeting's font, which browsers limit.
 
 How the pieces move is only tested. test/audit.py reads finished SVGs as a viewer would, for the
 example cards, three with deep snow and 59 random ones. It checks the box, the ground, the still
 picture, the lettering, the scenery, the support of every rest, what's drawn in front, that ledges
-catch, the steepness of the piles and the counts. It also spoils an SVG in 24 ways, and has to notice
-each.
+catch, the steepness of the piles and the counts. It also spoils an SVG in 24 ways, and has to
+notice each.

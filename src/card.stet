@@ -81,7 +81,7 @@ pub fn parse(source: [u8]) -> Card {
       and result.ground <= result.height
   }
 
-  // Neither the ground nor any outline was found to overlap it.
+  // Neither the ground nor any outline was found to overlap the box.
   claim if succeeds {
     result.greeting.bottom <= result.ground
       and every outline in result.branches + result.ledges { not result.greeting.overlaps(outline) }
