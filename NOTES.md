@@ -14,6 +14,9 @@ None.
 5. The same card and seed always give me the same picture.
 6. Nothing ever sinks into the ground, whatever the card. A piece's middle is never below the
    ground's surface, which is the card's bottom edge if `ground` is 0. So none leaves by the bottom.
+7. The air that parts round the greeting never changes the wind by more than `around`, at any place
+   or time. It never lifts a piece or holds one still, so every piece comes down or leaves the card.
+   Rules 1 to 6 hold whatever `around` is.
 
 ## Other rules
 - A card whose branch, ledge or ground reaches into the greeting's box is refused. Touching its edge
@@ -27,6 +30,11 @@ None.
   beside a pile that changes more than a second later, so no pile leans on pieces yet to come. A
   branch's pile and a drift that buries it count as beside each other.
 - Pieces come in over the top, and at a side where the wind blows inward.
+- With `around` above 0, the air parts above the box, carries pieces past it and closes beneath it,
+  on top of the same breeze and gusts. Paths bend smoothly, and pieces come down spread out. Every
+  piece in flight feels it, shed ones too, and no resting one does.
+- If the box is less than 30 pixels from one side of the card, the air goes round by the other alone.
+  If it's less than 30 from both, `around` has no effect. No card is refused for want of room.
 - The scenery is flat. Pieces pass in front of sides, undersides and tops steeper than about 39°,
   and may miss a top that's under 7 pixels wide or a tenth of a pixel thick. The ground is in front
   of the other scenery, and ledges are in front of branches, so a branch never hides a ledge's top.
