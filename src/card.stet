@@ -22,8 +22,9 @@ type Message = Text where is_printable(it), "can't hold control characters, apar
 pub type Theme = dusk | night | dawn
 pub data Mix { seeds: Count = 0, leaves: Count = 0, flakes: Count = 0 }
 
-// Both are in pixels a second, and a breeze above zero blows to the right.
-pub data Weather { breeze: Breeze = 8, gusts: Strength = 70 }
+// All are in pixels a second, and a breeze above zero blows to the right. `around` is the most that
+// the air may do to carry pieces round the greeting.
+pub data Weather { breeze: Breeze = 8, gusts: Strength = 70, around: Strength = 0 }
 
 data GreetingFile { text: Message, x: Offset, y: Offset, width: Side, height: Side }
 

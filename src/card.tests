@@ -50,6 +50,16 @@ test "a mistake is named" {
   expect complaint(`"ledges": [[[0, 0], [1, 1], ["NaN", 0]]]`).contains("ledges[0]")
 }
 
+test "around is 0 to 1,000, and any other is refused as a bad gusts is" {
+  expect card_with(`"wind": {}`).weather.around == 0
+  expect card_with(`"wind": {"around": 1000}`).weather.around == 1000
+  for bad in ["-1", "1001", "1.5", `"150"`, "true", "[]"] {
+    message = complaint("\"wind\": \{\"around\": {bad}\}")
+    expect message.contains("wind.around")
+    expect message == complaint("\"wind\": \{\"gusts\": {bad}\}").replace("gusts", "around")
+  }
+}
+
 test "a message can have lines, but nothing that XML can't hold" {
   expect is_printable("Frohe\nWeihnachten ❄")
   expect not is_printable("a\u{7}") and not is_printable("\u{FFFF}")

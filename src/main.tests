@@ -126,3 +126,59 @@ test "a card that's too large is refused, with the most pieces that it could hav
     expect read_file("out.svg") is none and read_file("card") == small_card
   })
 }
+
+// The greeting leaves `gap` pixels on each side.
+fn joy(gap: Int, around: Int) -> Text {
+  """
+    \{"width": 240, "height": 140, "seconds": 2, "mix": \{"seeds": 5, "leaves": 5, "flakes": 20\},
+     "greeting": \{"text": "Joy", "x": {gap}, "y": 40, "width": {240 - 2 * gap}, "height": 40\},
+     "wind": \{"around": {around}\}\}
+    """
+}
+
+test "with an around of 0, the counts are those from before there was such a field" with scenarios {
+  counts = """
+      second released  falling  resting     gone
+           0        1        1        0        0
+           1       16       16        0        0
+           2       30       25        0        5
+           3       30        3        8       19
+           4       30        1       10       19
+           5       30        0       11       19
+           6       30        0       11       19
+           7       30        0       11       19
+           8       30        0       11       19
+    30 released, 0 held back, 74 rejected
+    """
+  with_tool(() => {
+    expect run_command("- --counts", input: joy(70, 0)) == CommandResult { stdout: "{counts}\n" }
+  })
+}
+
+test "around has no effect if the box is under 30 pixels from both sides" with scenarios {
+  counts = """
+      second released  falling  resting     gone
+           0        1        1        0        0
+           1       16       15        0        1
+           2       30       22        0        8
+           3       30        5        3       22
+           4       30        3        5       22
+           5       30        0        8       22
+           6       30        0        8       22
+           7       30        0        8       22
+           8       30        0        8       22
+    30 released, 0 held back, 201 rejected
+    """
+  with_tool(() => {
+    expect run_command("- --counts", input: joy(29, 150)) == CommandResult { stdout: "{counts}\n" }
+    expect run_command("-", input: joy(29, 1000)) == run_command("-", input: joy(29, 0))
+  })
+}
+
+test "an around that's out of range exits with 2" with scenarios {
+  (command, around) = each(("-", 1001), ("- --counts", -1))
+  with_tool(() => {
+    expect run_command(command, input: joy(70, around))
+      == refusal(`-: "wind.around": must be 0 to 1000`)
+  })
+}
