@@ -3,8 +3,9 @@
 import random
 import ./card { Card, Mix }
 import ./film { Film }
-import ./flight { Flight, to_pixels }
+import ./flight { Flight, pace_of, to_pixels }
 import ./geometry { Box, Point }
+import ./parting { Parting }
 import ./piece { Frame, Kind, Look, Piece, Pose, Stage, copies, frames_per_second }
 import ./piles { Lane, Piles, Shed, Spot, copies_shed }
 import ./stack { fall_in_front, is_supported, lies_on_the_ground, the_ground_supports }
@@ -83,7 +84,7 @@ pub fn direct(card: Card) -> Outcome {
 
   // The wind is drawn first, so that changing the mix doesn't change the gusts.
   var rng = random.new(card.seed)
-  wind = Wind(card.weather, edit rng)
+  wind = Wind(card.weather, edit rng, Parting.of(card, pace_of(card.mix)))
   var cues = schedule(card, edit rng)
   picture = Box { left: 0, top: 0, right: card.width, bottom: card.height }
   stage = Stage { picture, greeting: card.greeting, ground: card.ground }

@@ -1,6 +1,7 @@
 // How each kind of piece moves through the air. A Flight knows nothing of scenery or greetings.
 import math { tau }
 import random
+import ./card { Mix }
 import ./geometry { Coordinate, Point, pixel }
 import ./piece { Frame, Kind, Pose, frames_per_second }
 import ./wind { Vector, Wind }
@@ -15,6 +16,13 @@ fn manner_of(kind: Kind) -> Manner {
     :leaf => Manner { fall: 56.0, grip: 1.0, sway: 74.0, period: 2.4, glide: 18.0 }
     :flake => Manner { fall: 46.0, grip: 0.9, sway: 12.0, period: 3.4, spin: 50.0 }
   }
+}
+
+// The speed of a wind that carries the mix's average piece as far sideways as it falls.
+pub fn pace_of(mix: Mix) -> F64 {
+  counts = [(Kind.seed, mix.seeds), (Kind.leaf, mix.leaves), (Kind.flake, mix.flakes)]
+  total = counts.sum(((kind, count)) => F64(count) * manner_of(kind).fall / manner_of(kind).grip)
+  total / F64(max(mix.seeds + mix.leaves + mix.flakes, 1))
 }
 
 pub type Flight {

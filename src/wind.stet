@@ -1,25 +1,33 @@
-// The air that every piece falls through. It depends only on the seed, the place and the time, so
+// The air that every piece falls through. It depends only on the card, the place and the time, so
 // neighbors feel the same gust, and a flight that's tried ahead of time goes the same way later.
 import math { tau }
 import random
 import ./card { Weather }
+import ./parting { Parting }
 
 // The wind and the flights in it are in pixels and seconds.
 pub data Vector { x: F64, y: F64 }
 
 data Wave { period: F64, phase: F64 }
 
-pub type Wind { breeze: F64, strength: F64, swells: List<Wave>, eddies: List<Wave> }
+pub type Wind {
+  breeze: F64,
+  strength: F64,
+  swells: List<Wave>,
+  eddies: List<Wave>,
+  parting: Parting?,
+}
 
 // How fast a gust's front crosses the card.
 const front_speed = 320.0
 
-pub fn Wind.new(weather: Weather, edit rng: random.Rng) -> Wind {
+pub fn Wind.new(weather: Weather, edit rng: random.Rng, take parting: Parting? = none) -> Wind {
   Wind {
     breeze: F64(weather.breeze),
     strength: F64(weather.gusts),
     swells: waves([11.0, 6.5, 4.0], edit rng),
     eddies: waves([5.0, 3.5], edit rng),
+    parting,
   }
 }
 
@@ -30,6 +38,14 @@ fn waves(periods: [F64], edit rng: random.Rng) -> List<Wave> {
 fn Wave.at(self, time: F64) -> F64 { (tau * (time / @period + @phase)).sin() }
 
 pub fn Wind.at(self, place: Vector, time: F64) -> Vector {
+  open = @in_the_open(place, time)
+  some(parting) = @parting else return open
+  flow = parting.at(place.x, place.y)
+  Vector { x: open.x + F64(flow.across), y: open.y }
+}
+
+// The breeze and the gusts, as if there were no greeting.
+fn Wind.in_the_open(self, place: Vector, time: F64) -> Vector {
   // Gusts come from either side, and cross the card in the breeze's direction.
   arrival = time - (place.x + 0.3 * place.y) / front_speed.copysign(@breeze)
   swell =

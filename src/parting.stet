@@ -1,0 +1,125 @@
+// The air that parts above the greeting's box and closes beneath it. It's steady, and it doesn't
+// keep anything out of the box: it only makes more of the releases that are tried go clear.
+//
+// A stream goes round each side that has room. Above the box it's squeezed evenly toward its bank,
+// so that its pieces stay spread out, and beneath the box it widens again.
+//
+//   bank        divide        bank
+//    |     stream /\ stream    |
+//    |         /      \        |    above
+//    | channel [ box  ] channel|
+//    |         \      /        |    below
+//    |            \/           |
+import ./card { Card, Strength }
+import ./geometry { pixel }
+
+// Lengths are in pixels, and speeds in pixels a second.
+pub type Parting { around: Strength, pace: F64, streams: List<Stream>, above: Bend, below: Bend }
+
+// `inward` is 1 if the box is to the right of the bank, and -1 if it's to the left. The stream is
+// `width` wide where it's undisturbed, and narrower by `squeeze` beside the box.
+data Stream { bank: F64, inward: F64, width: F64, squeeze: F64 }
+
+// The heights between which the streams narrow, or widen.
+data Bend { top: F64, height: F64 }
+
+// No stream goes through a narrower gap between the box and the card's side.
+const narrowest_gap = 30.0
+
+// A stream takes up no more of a gap than the box's width and this, so far air isn't disturbed.
+const spare_width = 100.0
+
+// A stream keeps this far from the box, since a piece reaches beyond its middle.
+const clearance = 18.0
+
+// A shorter bend would be a kink. Where this doesn't fit, only part of the bend is on the card.
+const shortest_bend = 60.0
+
+// A stream narrows by at most this many pixels for each of its bend's, unless room is short.
+const widest_turn = 2.5
+
+// About how many seconds a piece takes to follow the air.
+const lag = 0.3
+
+// `pace` is the speed of the air that carries a typical piece as far sideways as it falls. Returns
+// none if the air has nothing to do.
+pub fn Parting.of(card: Card, pace: F64) -> Parting? {
+  around = card.weather.around
+  if around == 0 { return none }
+  streams = streams_of(card)
+  squeeze = (try streams.max_by(stream => stream.squeeze)).squeeze
+
+  // Weaker air has to start sooner. Halfway through a bend, it blows at 1.5 times its average.
+  wanted = max(1.5 * squeeze * pace / F64(around), squeeze / widest_turn)
+  (top, bottom) = (pixels(card.greeting.top) - clearance, pixels(card.greeting.bottom))
+  rise = max(min(wanted, top), shortest_bend)
+  drop = max(min(wanted, pixels(card.ground) - lag * pace - bottom), shortest_bend)
+  above = Bend { top: top - rise, height: rise }
+  Parting { around, pace, streams, above, below: Bend { top: bottom, height: drop } }
+}
+
+// The streams share the sky above the box as they share the room beside it.
+fn streams_of(card: Card) -> List<Stream> {
+  (left, right) = (pixels(card.greeting.left), pixels(card.greeting.right))
+  left_room = room_in(left, right - left)
+  right_room = room_in(pixels(card.width) - right, right - left)
+  var streams = List<Stream>()
+  for (side, inward, room) in [(left, 1.0, left_room), (right, -1.0, right_room)] {
+    if room == 0.0 { continue }
+    sky = (right - left) * room / (left_room + right_room)
+    bank = side - inward * room
+    streams.push(Stream { bank, inward, width: room + sky, squeeze: sky + clearance })
+  }
+
+  streams
+}
+
+fn room_in(gap: F64, box_width: F64) -> F64 {
+  if gap < narrowest_gap { 0.0 } else { min(gap, box_width + spare_width) }
+}
+
+fn pixels(length: Int) -> F64 { F64(length) / F64(pixel) }
+
+// Rises smoothly from 0 above the bend to 1 below it.
+fn Bend.progress(self, y: F64) -> F64 { ease((y - @top) / @height) }
+
+// How much that rises in a pixel.
+fn Bend.rate(self, y: F64) -> F64 {
+  share = ((y - @top) / @height).clamp(0.0, 1.0)
+  6.0 * share * (1.0 - share) / @height
+}
+
+fn ease(amount: F64) -> F64 {
+  share = amount.clamp(0.0, 1.0)
+  share * share * (3.0 - 2.0 * share)
+}
+
+// What's added to the wind. One pixel a second is the least that a frame can show, and in whole
+// numbers the limit is exact.
+pub data Flow { across: Int = 0 }
+
+pub fn Parting.at(self, x: F64, y: F64) -> Flow {
+  for stream in @streams {
+    depth = (x - stream.bank) * stream.inward
+    if depth >= stream.width { continue }
+    return Flow { across: whole(@sweep(stream, depth, y) * stream.inward).clamp(-@around, @around) }
+  }
+
+  Flow {}
+}
+
+// The speed away from the bank that would keep a piece in its place in the stream. `depth` is how
+// far it is from the bank. The air dies away toward the divide: abruptly above the box, to leave
+// few pieces there, and sooner below it, so that they have time to stop.
+fn Parting.sweep(self, stream: Stream, depth: F64, y: F64) -> F64 {
+  followed = y - lag * @pace
+  parted = @above.progress(followed) - @below.progress(followed)
+  share = (depth / (stream.width - parted * stream.squeeze)).clamp(0.0, 1.0)
+  speed = share * stream.squeeze * (@below.rate(y) - @above.rate(y)) * @pace
+  to_divide = stream.width - depth
+  speed.clamp(-3.0 * to_divide / lag, to_divide / lag)
+}
+
+fn whole(speed: F64) -> Int {
+  speed.round().to_int() else panic("the air's speed is finite")
+}
