@@ -204,3 +204,78 @@ test "a drift goes on growing over a fallen branch" {
   highest = resting.map(piece => piece.latest().pose.at.y).min() else panic("some snow settles")
   expect scene.ground - highest >= 40 * pixel
 }
+
+// A greeting 500 pixels wide, over a shelf at y = 460.
+const wide_greeting = """
+  \{"theme": "night", "mix": \{"flakes": 1500\}, "wind": \{"around": 150\},
+   "greeting": \{"text": "Happy holidays\\nfrom all of us",
+                "x": 150, "y": 180, "width": 500, "height": 140\},
+   "ledges": [[[300, 460], [500, 460], [500, 472], [300, 472]]]\}
+  """
+
+const thanksgiving = """
+  \{"mix": \{"seeds": 200, "leaves": 400\}, "wind": \{"around": 150\},
+   "greeting": \{"text": "Happy Thanksgiving", "x": 200, "y": 190, "width": 400, "height": 110\}\}
+  """
+
+const at_one_side = """
+  \{"theme": "night", "mix": \{"flakes": 1000\}, "wind": \{"breeze": 0, "gusts": 0, "around": 150\},
+   "greeting": \{"text": "Let it snow", "x": 0, "y": 180, "width": 400, "height": 120\}\}
+  """
+
+fn is_in_middle_half(greeting: Box, at: Point) -> Bool {
+  3 * greeting.left + greeting.right <= 4 * at.x <= greeting.left + 3 * greeting.right
+}
+
+fn resting_places(film: Film) -> List<Point> {
+  film.pieces.filter(piece => piece.latest().phase is :resting).map(piece => piece.latest().pose.at)
+}
+
+test "parting air fills the sky above the greeting's middle, and the ground below it" {
+  source = each(wide_greeting, thanksgiving, at_one_side)
+  scene = Card { ..card.parse(source), seed: each(1..=5) }
+  Outcome { film, held_back, .. } = direct(scene)
+  expect held_back.is_empty()
+
+  above = film.pieces.count(piece => piece.keys.any(key => {
+    is_in_middle_half(scene.greeting, key.pose.at) and 0 <= key.pose.at.y < scene.greeting.top
+  }))
+
+  below = resting_places(film).count(at => {
+    is_in_middle_half(scene.greeting, at) and at.y > scene.greeting.bottom
+  })
+
+  expect 10 * above >= film.pieces.size and 10 * below >= film.pieces.size
+}
+
+fn gone_from(scene: Card) -> Int {
+  direct(scene).film.pieces.count(piece => piece.latest().phase is :gone)
+}
+
+test "fewer pieces blow away when the air parts" {
+  scene = Card { ..card.parse(each(wide_greeting, thanksgiving)), seed: each(1..=5) }
+  expect gone_from(scene) < gone_from(Card { ..scene, weather: Weather { around: 0 } })
+}
+
+test "snow piles up on a shelf beneath a wide greeting" {
+  film = direct(Card { ..card.parse(wide_greeting), seed: each(1..=5) }).film
+  expect resting_places(film).count(at => box(300, 320, 200, 140).holds(at)) >= 50
+}
+
+test "each kind goes round the greeting and comes down spread out, however strong the air" {
+  mix = each(Mix { seeds: 500 }, Mix { leaves: 500 }, Mix { flakes: 500 })
+  weather = Weather { ..still_air, around: each(250, 1000) }
+  film = direct(Card { ..card.parse(wide_greeting), ledges: [], mix, weather }).film
+
+  // An even spread would leave 62 in each eighth of the ground.
+  for x in 0..800 by 100 {
+    expect 25 <= resting_places(film).count(at => box(x, 0, 100, 560).holds(at)) <= 100
+  }
+
+  // And 17 would pass the box in each 10 pixels of the two gaps.
+  passing = film.pieces.filter_map(piece => {
+    piece.keys.first_where(key => key.pose.at.y >= 250 * pixel)?.pose.at.x
+  })
+
+  for lane in 0..80 { expect passing.count(x => x / (10 * pixel) == lane) <= 50 }
+}

@@ -2,7 +2,7 @@
 // keep anything out of the box: it only makes more of the releases that are tried go clear.
 //
 // A stream goes round each side that has room. Above the box it's squeezed evenly toward its bank,
-// so that its pieces stay spread out, and beneath the box it widens again.
+// so that its pieces stay spread out. It hurries through the channel, and then widens again.
 //
 //   bank        divide        bank
 //    |     stream /\ stream    |
@@ -36,7 +36,7 @@ const clearance = 18.0
 const shortest_bend = 60.0
 
 // A stream narrows by at most this many pixels for each of its bend's, unless room is short.
-const widest_turn = 2.5
+const widest_turn = 2.0
 
 // About how many seconds a piece takes to follow the air.
 const lag = 0.3
@@ -96,13 +96,14 @@ fn ease(amount: F64) -> F64 {
 
 // What's added to the wind. One pixel a second is the least that a frame can show, and in whole
 // numbers the limit is exact.
-pub data Flow { across: Int = 0 }
+pub data Flow { across: Int = 0, down: Int = 0 }
 
 pub fn Parting.at(self, x: F64, y: F64) -> Flow {
   for stream in @streams {
     depth = (x - stream.bank) * stream.inward
     if depth >= stream.width { continue }
-    return Flow { across: whole(@sweep(stream, depth, y) * stream.inward).clamp(-@around, @around) }
+    across = whole(@sweep(stream, depth, y) * stream.inward).clamp(-@around, @around)
+    return Flow { across, down: whole(@hurry(stream, depth, y)).clamp(0, @around - across.abs()) }
   }
 
   Flow {}
@@ -115,9 +116,20 @@ fn Parting.sweep(self, stream: Stream, depth: F64, y: F64) -> F64 {
   followed = y - lag * @pace
   parted = @above.progress(followed) - @below.progress(followed)
   share = (depth / (stream.width - parted * stream.squeeze)).clamp(0.0, 1.0)
-  speed = share * stream.squeeze * (@below.rate(y) - @above.rate(y)) * @pace
+  pace = @pace + min(@hurry(stream, depth, followed), F64(@around))
+  speed = share * stream.squeeze * (@below.rate(y) - @above.rate(y)) * pace
   to_divide = stream.width - depth
   speed.clamp(-3.0 * to_divide / lag, to_divide / lag)
+}
+
+// A stream runs faster where it's narrow, as water does, until a piece falls at twice its own
+// speed. That leaves a gust less time to blow the piece into the box or off the card.
+fn Parting.hurry(self, stream: Stream, depth: F64, y: F64) -> F64 {
+  channel = stream.width - stream.squeeze
+  entered = ease((y - @above.top - @above.height) / shortest_bend + 0.5)
+  passed = ease((y - @below.top) / shortest_bend + 0.5)
+  share = ease(min(1.0 + depth / channel, (stream.width - depth) / stream.squeeze))
+  share * (entered - passed) * min(stream.squeeze / channel, 1.0) * @pace
 }
 
 fn whole(speed: F64) -> Int {

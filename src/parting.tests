@@ -55,13 +55,21 @@ test "a gap of 30 pixels is enough, and with none that wide there's no parting" 
   expect Parting.of(card_with(150, 650, around: 0), flake_pace) is none
 }
 
+test "the air hurries down past the box's sides, and only there" {
+  air = air_of(card_with(150, 650))
+  x = each(10.0, 120.0, 680.0, 790.0)
+  expect [120.0, 250.0, 380.0].map(y => air.at(x, y).down) == [0, 51, 0]
+}
+
 test "air that's far from the box is left alone" {
   air = air_of(card_with(380, 420))
   (x, y) = each((100.0, 140.0), (100.0, 250.0), (700.0, 350.0), (390.0, 50.0), (390.0, 450.0))
   expect air.at(x, y) == Flow {}
 }
 
-fn Flow.is_near(self, other: Flow) -> Bool { (@across - other.across).abs() <= 11 }
+fn Flow.is_near(self, other: Flow) -> Bool {
+  (@across - other.across).abs() <= 11 and (@down - other.down).abs() <= 11
+}
 
 test "the air changes gradually from one pixel to the next" {
   (left, right) = each((150, 650), (20, 420), (30, 430), (400, 401))

@@ -41,7 +41,7 @@ pub fn Wind.at(self, place: Vector, time: F64) -> Vector {
   open = @in_the_open(place, time)
   some(parting) = @parting else return open
   flow = parting.at(place.x, place.y)
-  Vector { x: open.x + F64(flow.across), y: open.y }
+  Vector { x: open.x + F64(flow.across), y: open.y + F64(flow.down) }
 }
 
 // The breeze and the gusts, as if there were no greeting.
