@@ -61,7 +61,8 @@ test "a steady wind brings pieces in at its own side only" {
 }
 
 test "an empty mix makes an empty film" {
-  expect direct(Card { ..plain_card(), mix: Mix {}, weather: still_air }).film.pieces.is_empty()
+  weather = each(still_air, Weather { around: 150 })
+  expect direct(Card { ..plain_card(), mix: Mix {}, weather }).film.pieces.is_empty()
 }
 
 test "pieces settle on a ledge, a branch and the ground" {
@@ -278,4 +279,91 @@ test "each kind goes round the greeting and comes down spread out, however stron
   })
 
   for lane in 0..80 { expect passing.count(x => x / (10 * pixel) == lane) <= 50 }
+}
+
+fn mixed_and_parted(around: Int) -> Card {
+  mix = Mix { seeds: 60, leaves: 60, flakes: 300 }
+  Card { ..card.parse(wide_greeting), ledges: [], mix, weather: Weather { ..still_air, around } }
+}
+
+// The keys from before the piece first lands or leaves.
+fn first_flight(piece: Piece) -> [piece.Key] {
+  piece.keys[..piece.keys.find_where(key => key.phase is not :falling) else panic("flights end")]
+}
+
+test "in parting air, paths bend smoothly, seeds spin and leaves rock" {
+  for piece in direct(mixed_and_parted(each(150, 1000))).film.pieces {
+    poses = first_flight(piece).map(key => key.pose)
+    for i in 2..poses.size {
+      (a, b, c) = (poses[i - 2].at, poses[i - 1].at, poses[i].at)
+      expect F64(a.x - 2 * b.x + c.x).hypot(F64(a.y - 2 * b.y + c.y)) <= F64(7 * pixel)
+    }
+
+    last = poses[poses.size - 1]
+    if last.at.y < 400 * pixel { continue }
+    if piece.look.kind is :seed { expect last.spin.abs() > 3 * 360 }
+    if piece.look.kind is :leaf {
+      expect poses.any(pose => pose.tilt > 25) and poses.any(pose => pose.tilt < -25)
+    }
+  }
+}
+
+test "in parting air, the seed still decides the film" {
+  expect direct(mixed_and_parted(150)).film.pieces == direct(mixed_and_parted(150)).film.pieces
+}
+
+test "a piece that's shed beside the greeting is carried in beneath it" {
+  scene = Card { ..mixed_and_parted(150), ledges: [slab(-10, 250, 110)] }
+  carried = direct(scene).film.pieces.count(piece => {
+    piece.keys.any(key => key.phase is :resting and key.pose.at.y < 250 * pixel)
+      and is_in_middle_half(scene.greeting, piece.latest().pose.at)
+  })
+
+  expect carried >= 10
+}
+
+test "a pile that grows up under the greeting stops short of it, by less than a flake" {
+  weather = Weather { around: 150 }
+  scene = Card {
+    ..plain_card(),
+    ground: 190 * pixel,
+    mix: Mix { flakes: 4000 },
+    weather,
+    seconds: 60,
+  }
+
+  // The drifts come in from the sides, so the highest pieces are only partly under the box.
+  tops = direct(scene).film.pieces
+    .filter(
+      piece => (piece.latest().pose.at.x - 160 * pixel).abs() < 40 * pixel + piece.look.radius
+    )
+    .map(piece => piece.latest().pose.at.y - piece.look.radius)
+  expect tops.min() is some(highest) and 0 <= highest - 150 * pixel < 2 * Kind.flake.smallest
+}
+
+type Margin = Int where 0 <= it <= 300
+
+test "wherever the box is and whatever the air does, each piece only goes down until it lands" (
+  margins: [Margin; 4],
+  width: Small,
+  height: Small,
+  weather: Weather,
+  seed: Int,
+) {
+  [left, top, right, bottom] = margins
+  film = direct(Card {
+    ..plain_card(),
+    width: (left + width * width / 2 + 1 + right) * pixel,
+    height: (top + height + bottom) * pixel,
+    ground: (top + height + bottom) * pixel,
+    greeting: box(left, top, width * width / 2 + 1, height),
+    mix: Mix { seeds: 2, leaves: 2, flakes: 4 },
+    weather,
+    seed,
+  }).film
+
+  for piece in film.pieces {
+    keys = first_flight(piece)
+    for i in 1..keys.size { expect keys[i].pose.at.y > keys[i - 1].pose.at.y }
+  }
 }
