@@ -82,6 +82,11 @@ pub fn parse(source: [u8]) -> Card {
       and result.ground <= result.height
   }
 
+  // So is the wind.
+  claim if succeeds {
+    json.decode_strict<CardFile>(source) returns given and result.weather == given.wind
+  }
+
   // Neither the ground nor any outline was found to overlap the box.
   claim if succeeds {
     result.greeting.bottom <= result.ground

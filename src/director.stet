@@ -82,6 +82,11 @@ pub fn direct(card: Card) -> Outcome {
     piece.latest().phase is :gone or is_supported(piece, card, result.film.pieces)
   }
 
+  // The air only parts by the card's own `around`, and not at all if that's 0.
+  claim before Wind.new(parting: given) {
+    if given is some(air) { air.around == card.weather.around and air.around > 0 }
+  }
+
   // The wind is drawn first, so that changing the mix doesn't change the gusts.
   var rng = random.new(card.seed)
   wind = Wind(card.weather, edit rng, Parting.of(card, pace_of(card.mix)))

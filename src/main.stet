@@ -42,6 +42,11 @@ claim before backdrop.document(drawn, _) {
   last card.parse returned given and drawn.ground == given.ground
 }
 
+// They fall in that card's wind.
+claim before director.direct(wanted) {
+  last card.parse returned given and wanted.weather == given.weather
+}
+
 // No work starts on a card whose pieces, times its height in pixels, come to over 20,000,000.
 claim before director.direct(wanted) {
   (wanted.mix.seeds + wanted.mix.leaves + wanted.mix.flakes) * wanted.height <= 20_000_000 * 10

@@ -11,10 +11,16 @@
 //    |         \      /        |    below
 //    |            \/           |
 import ./card { Card, Strength }
-import ./geometry { pixel }
+import ./geometry { Box, pixel }
 
 // Lengths are in pixels, and speeds in pixels a second.
-pub type Parting { around: Strength, pace: F64, streams: List<Stream>, above: Bend, below: Bend }
+pub type Parting {
+  pub readonly around: Strength,
+  pace: F64,
+  streams: List<Stream>,
+  above: Bend,
+  below: Bend,
+}
 
 // `inward` is 1 if the box is to the right of the bank, and -1 if it's to the left. The stream is
 // `width` wide where it's undisturbed, and narrower by `squeeze` beside the box.
@@ -24,10 +30,10 @@ data Stream { bank: F64, inward: F64, width: F64, squeeze: F64 }
 data Bend { top: F64, height: F64 }
 
 // No stream goes through a narrower gap between the box and the card's side.
-const narrowest_gap = 30.0
+const narrowest_gap = 30
 
 // A stream takes up no more of a gap than the box's width and this, so far air isn't disturbed.
-const spare_width = 100.0
+const spare_width = 100
 
 // A stream keeps this far from the box, since a piece reaches beyond its middle.
 const clearance = 18.0
@@ -44,6 +50,11 @@ const lag = 0.3
 // `pace` is the speed of the air that carries a typical piece as far sideways as it falls. Returns
 // none if the air has nothing to do.
 pub fn Parting.of(card: Card, pace: F64) -> Parting? {
+  claim if result is some(parting) { parting.around == card.weather.around }
+  claim (result is none)
+    == (card.weather.around == 0
+      or (card.greeting.left < 30 * 10 and card.width - card.greeting.right < 30 * 10))
+
   around = card.weather.around
   if around == 0 { return none }
   streams = streams_of(card)
@@ -60,22 +71,30 @@ pub fn Parting.of(card: Card, pace: F64) -> Parting? {
 
 // The streams share the sky above the box as they share the room beside it.
 fn streams_of(card: Card) -> List<Stream> {
-  (left, right) = (pixels(card.greeting.left), pixels(card.greeting.right))
-  left_room = room_in(left, right - left)
-  right_room = room_in(pixels(card.width) - right, right - left)
+  Box { left, right, .. } = card.greeting
+  (left_room, right_room) = (room_in(left, right - left), room_in(card.width - right, right - left))
+  if left_room + right_room == 0 { return [] }
+  crowding = F64(right - left) / F64(left_room + right_room)
   var streams = List<Stream>()
-  for (side, inward, room) in [(left, 1.0, left_room), (right, -1.0, right_room)] {
-    if room == 0.0 { continue }
-    sky = (right - left) * room / (left_room + right_room)
-    bank = side - inward * room
-    streams.push(Stream { bank, inward, width: room + sky, squeeze: sky + clearance })
+  if left_room > 0 {
+    streams.push(Stream(left - left_room, 1.0, left_room, crowding))
+  }
+
+  if right_room > 0 {
+    streams.push(Stream(right + right_room, -1.0, right_room, crowding))
   }
 
   streams
 }
 
-fn room_in(gap: F64, box_width: F64) -> F64 {
-  if gap < narrowest_gap { 0.0 } else { min(gap, box_width + spare_width) }
+fn room_in(gap: Int, box_width: Int) -> Int {
+  if gap < narrowest_gap * pixel { 0 } else { min(gap, Size(box_width) + spare_width * pixel) }
+}
+
+// `bank` and `room` are in the card's units. `crowding` is the box's width over the room beside it.
+fn Stream.new(bank: Int, inward: F64, room: Int, crowding: F64) -> Stream {
+  sky = crowding * pixels(room)
+  Stream { bank: pixels(bank), inward, width: pixels(room) + sky, squeeze: sky + clearance }
 }
 
 fn pixels(length: Int) -> F64 { F64(length) / F64(pixel) }
@@ -98,7 +117,14 @@ fn ease(amount: F64) -> F64 {
 // numbers the limit is exact.
 pub data Flow { across: Int = 0, down: Int = 0 }
 
+// Whether a flow is no faster than `around`, and has nothing upward in it.
+pub spec fn is_within(flow: Flow, around: Int) -> Bool {
+  flow.across * flow.across + flow.down * flow.down <= around * around and flow.down >= 0
+}
+
 pub fn Parting.at(self, x: F64, y: F64) -> Flow {
+  claim is_within(result, @around)
+
   for stream in @streams {
     depth = (x - stream.bank) * stream.inward
     if depth >= stream.width { continue }

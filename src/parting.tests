@@ -1,5 +1,6 @@
+import random
 import ./card { Mix, Weather }
-import ./geometry { Box }
+import ./wind { Vector, Wind }
 
 const flake_pace = 51.0
 
@@ -78,6 +79,24 @@ test "the air changes gradually from one pixel to the next" {
     for step in -30..830 {
       (a, b) = (7.0 * F64(line) - 20.0, F64(step))
       expect air.at(a, b).is_near(air.at(a, b + 1.0)) and air.at(b, a).is_near(air.at(b + 1.0, a))
+    }
+  }
+}
+
+test "the seed's breeze and gusts are changed by no more than around, and never upward" (
+  weather: Weather,
+  seed: Int,
+  time: u16,
+) {
+  var rng = random.new(seed), same_rng = random.new(seed)
+  plain = Wind(weather, edit rng)
+  parted = Wind(weather, edit same_rng, Parting.of(card_with(0, 700, weather.around), flake_pace))
+  for x in 0..=800 by 50 {
+    for y in 0..=560 by 20 {
+      place = Vector { x: F64(x), y: F64(y) }
+      (usual, changed) = (plain.at(place, F64(time)), parted.at(place, F64(time)))
+      expect (changed.x - usual.x).hypot(changed.y - usual.y) <= F64(weather.around) + 1e-9
+      expect changed.y >= usual.y
     }
   }
 }

@@ -3,7 +3,7 @@
 import math { tau }
 import random
 import ./card { Weather }
-import ./parting { Parting }
+import ./parting { Parting, is_within }
 
 // The wind and the flights in it are in pixels and seconds.
 pub data Vector { x: F64, y: F64 }
@@ -22,6 +22,8 @@ pub type Wind {
 const front_speed = 320.0
 
 pub fn Wind.new(weather: Weather, edit rng: random.Rng, take parting: Parting? = none) -> Wind {
+  claim identical(result.parting, old parting)
+
   Wind {
     breeze: F64(weather.breeze),
     strength: F64(weather.gusts),
@@ -38,6 +40,16 @@ fn waves(periods: [F64], edit rng: random.Rng) -> List<Wave> {
 fn Wave.at(self, time: F64) -> F64 { (tau * (time / @period + @phase)).sin() }
 
 pub fn Wind.at(self, place: Vector, time: F64) -> Vector {
+  // All that's added to the breeze and the gusts is a flow within `around`, if the air parts.
+  spec plain = @in_the_open(place, time)
+  claim if @parting is some(air) {
+    added = air.at(place.x, place.y)
+    is_within(added, air.around)
+      and identical(result, Vector { x: plain.x + F64(added.across), y: plain.y + F64(added.down) })
+  } else {
+    identical(result, plain)
+  }
+
   open = @in_the_open(place, time)
   some(parting) = @parting else return open
   flow = parting.at(place.x, place.y)
