@@ -520,6 +520,16 @@ FALLEN_BRANCH = {
     "ledges": [], "branches": [[[0, 530], [800, 530], [800, 538], [0, 538]]],
 }
 
+WIDE_GREETING = {
+    "width": 800, "height": 560, "ground": 24, "theme": "night", "mix": {"flakes": 1500},
+    "greeting": {"text": "Happy holidays\nfrom all of us", "x": 150, "y": 180, "width": 500, "height": 140},
+    "ledges": [[[300, 460], [500, 460], [500, 472], [300, 472]]], "branches": [],
+}
+
+
+def parted(card, around):
+    return {**card, "wind": {**card.get("wind", {}), "around": around}}
+
 
 def expect_fault(complaint, card, svg):
     try:
@@ -602,4 +612,13 @@ for make_card, count in (roofed_card, 12), (tall_card, 6), (low_card, 12):
     for seed in range(count):
         print(make_card.__name__, seed)
         card = make_card(random.Random(seed))
+        audit(card, run(card))
+
+for card in parted(WIDE_GREETING, 150), parted(shelf_card(24), 1000):
+    audit(card, run(card))
+
+for make_card, count in (random_card, 8), (roofed_card, 4), (tall_card, 4), (low_card, 4):
+    for seed in range(count):
+        print(make_card.__name__, seed, "in parting air")
+        card = parted(make_card(random.Random(seed)), [1000, 150, 40, 1][seed % 4])
         audit(card, run(card))

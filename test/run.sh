@@ -79,3 +79,9 @@ cp tall.svg earlier.svg
 tall_card 1 | expect_exit 2 "$PROGRAM" - -o tall.svg
 expect_text err 'at most 2000'
 cmp tall.svg earlier.svg
+
+# The strongest parting air, round a greeting that's most of the largest card's width.
+echo '{"width": 10000, "height": 10000, "mix": {"leaves": 1000, "flakes": 1000},
+  "greeting": {"text": "Happy holidays", "x": 1000, "y": 4000, "width": 8000, "height": 1000},
+  "wind": {"around": 1000}}' | expect_exit 0 "$PROGRAM" - --counts
+expect_text out '2000 released, 0 held back'
