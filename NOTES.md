@@ -30,11 +30,14 @@ None.
   beside a pile that changes more than a second later, so no pile leans on pieces yet to come. A
   branch's pile and a drift that buries it count as beside each other.
 - Pieces come in over the top, and at a side where the wind blows inward.
-- With `around` above 0, the air parts above the box, carries pieces past it and closes beneath it,
-  on top of the same breeze and gusts. Paths bend smoothly, and pieces come down spread out. Every
-  piece in flight feels it, shed ones too, and no resting one does.
-- If the box is less than 30 pixels from one side of the card, the air goes round by the other alone.
-  If it's less than 30 from both, `around` has no effect. No card is refused for want of room.
+- In the parting air, paths bend smoothly and pieces come down spread out. Every piece in flight
+  feels it, shed ones too. One that's resting, or sliding down its pile, doesn't.
+- `around` limits the parting air's sideways and downward speeds together, and sideways comes first.
+  Beside the box it blows down, so that the mix's average piece falls up to twice as fast.
+- The parting air is steady, and takes no notice of gusts or scenery. It's suited to the mix's
+  average piece, so it blows harder for seeds than for snow. Among snow, seeds are carried less far.
+- The sky above the box is shared between its sides as the room beside it is. A gap counts for no
+  more than the box's width and 100 pixels. No card is refused for want of room.
 - The scenery is flat. Pieces pass in front of sides, undersides and tops steeper than about 39°,
   and may miss a top that's under 7 pixels wide or a tenth of a pixel thick. The ground is in front
   of the other scenery, and ledges are in front of branches, so a branch never hides a ledge's top.

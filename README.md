@@ -10,6 +10,7 @@ path or by an avalanche that it starts, is replaced by another.
     stet release -o out/seedfall
     out/seedfall cards/autumn.json -o autumn.svg     # open it in a browser
     out/seedfall cards/winter.json --seed 12 > winter.svg
+    out/seedfall cards/wide.json -o wide.svg         # snow that flows round a wide greeting
     out/seedfall cards/winter.json --counts          # falling, resting and gone, at each second
 
 The SVG has no script, and repeats. A viewer that can't animate shows the finished piles. The exit
@@ -37,7 +38,7 @@ A card is a JSON file, or `-` for standard input. Lengths are in pixels, from th
 | `ledges` | Closed outlines, each a list of `[x, y]`. Their tops catch whatever falls on them | none |
 | `branches` | The same, but they catch only some of it, and hold shallower piles | none |
 | `ground` | The depth of the ground along the bottom | 24 |
-| `wind` | `breeze`, which blows left if it's negative, and `gusts`, up to 1,000 pixels a second | 8, 70 |
+| `wind` | `breeze`, which blows left if it's negative, `gusts` and `around`, up to 1,000 pixels a second | 8, 70, 0 |
 | `seconds` | How long pieces go on being released, up to 3,600 | 20 |
 | `seed` | Chooses the gusts and the releases | 1 |
 | `theme` | `dusk`, `night` or `dawn` | `dusk` |
@@ -52,6 +53,27 @@ wide they took 680 MB, and made a file of 83 MB. 2,000 flakes on a card 10,000 s
 490 MB. A card that fills up is slow, since each piece that's held back is tried 200 times: 300,000
 on a card 66 high took 55 s. So are hundreds of ledges above one another: 1,000 flakes took 5 to 20
 s on 500 of them, and minutes on 2,000.
+
+## Carrying the fall round the greeting
+
+A wide greeting casts a shadow: little falls above it or lands below it. With
+`"wind": {"around": 150}`, the air parts above the box, hurries pieces past its sides and closes
+beneath it, on top of the same breeze and gusts. `around` is a whole number from 0 to 1,000, and is
+the most that this may add to the wind, in pixels a second. At 0 there's no such air.
+
+Start with 150, which suits snow or leaves round a box 500 pixels wide, and try 250 for seeds. The
+air does no more than it needs to, so beyond that, more only helps where room is short above or
+below the box. Weaker air starts higher up, and closes lower down.
+
+Where it can't help:
+- If the box is less than 30 pixels from one side of the card, the air goes round by the other
+  alone. If it's less than 30 from both, `around` has no effect.
+- With under about 80 pixels above or below the box, or too weak an `around` for the room, the air
+  only gets part of the way. Releases that would cover the box are still rejected, or held back.
+- A wedge above the box and another beneath it stay clear. Put a ledge at least a third of the box's
+  width below it, or twice that if the air goes by one side. A roof on the box catches less.
+- Through narrow gaps, gusts or a strong breeze blow pieces off the card, and more may be lost than
+  with an `around` of 0. A strong breeze also leaves the box's lee bare.
 
 ## What's proved, and what isn't
 
@@ -121,6 +143,15 @@ end up, and not how they look at each frame. It's only tested that none stands t
 seconds of the film. Refusing every landing would keep all four, so tests show that pieces do land,
 slide and spill, that a branch holds its full depth, and that a drift grows over a fallen one.
 
+**The parting air.** Proved:
+- At any place and time, what it adds to the breeze and the gusts is no faster than the `around` in
+  the card's JSON, and never blows upward.
+- Nothing is added if `around` is 0, or the box is less than 30 pixels from both sides.
+
+All the proofs above hold whatever `around` is. Air that did nothing would keep these two, so it's
+only tested that it carries pieces round, smoothly and spread out, and that fewer blow away. It's
+also only tested that a piece in flight keeps going down, and that a seed's gusts stay the same.
+
 **The same picture each time.** The compiler checks that making it uses no clock, no outside random
 numbers and no other input than the card. That a seed repeats is tested too.
 
@@ -130,7 +161,7 @@ stretched, each step of a flight moves, and a shed piece's way down is still cle
 the size of the greeting's font, which browsers limit.
 
 How the pieces move is only tested. test/audit.py reads finished SVGs as a viewer would, for the
-example cards, three with deep snow and 59 random ones. It checks the box, the ground, the still
-picture, the lettering, the scenery, the support of every rest, what's drawn in front, that ledges
-catch, the steepness of the piles and the counts. It also spoils an SVG in 24 ways, and has to
-notice each.
+example cards, three with deep snow, 59 random ones and 22 in parting air. It checks the box, the
+ground, the still picture, the lettering, the scenery, the support of every rest, what's drawn in
+front, that ledges catch, the steepness of the piles and the counts. It also spoils an SVG in 24
+ways, and has to notice each.
