@@ -1,7 +1,10 @@
 # Notes
 
 ## Open questions
-None.
+- What should happen when the fall doesn't fit in `loop`? The ticket doesn't say. Cutting the film
+  short would break rules 2 and 3, and refusing the card would let the seed decide whether it's
+  accepted. So for now a release that would end too late is tried again, or held back, as below.
+  Would you rather have such a card refused?
 
 ## Rules that must always hold
 1. Nothing ever covers any part of my greeting's box: not a falling piece, not a pile, and not a
@@ -17,6 +20,8 @@ None.
 7. The air that parts round the greeting never changes the wind by more than `around`, at any place
    or time. It never lifts a piece or holds one still, so every piece comes down or leaves the card.
    Rules 1 to 6 hold whatever `around` is.
+8. With `loop`, everything in the picture repeats together, after exactly that many seconds.
+9. A card without `loop` gives exactly the picture and the counts that it gave before that field.
 
 ## Other rules
 - A card whose branch, ledge or ground reaches into the greeting's box is refused. Touching its edge
@@ -60,8 +65,15 @@ None.
   there. It counts as resting, and stays for good. It's part of no pile, so nothing settles on it.
   Rules 1 to 3 hold for it as for any other. It's drawn over the piles, even what lands on them
   later. If it gets down as it's leaving by the side, it rests at the card's edge.
-- The film runs until the last piece is down, and then for four seconds more. In the last of those
-  the pieces fade, and then it starts again.
+- The film runs until the last piece is down, and then for four seconds more, or for the rest of
+  `loop` if that's given. In its last second the pieces fade, and then it starts again.
+- Every piece is resting or gone by the time that the fade starts, which may be that very moment. If
+  the card's fall without `loop` is over by then, `loop` changes no piece's path.
+- Otherwise a release is also struck out if it, or an avalanche that it starts, wouldn't be over by
+  then. A piece is only shed if it has time to get right down to the ground, or out of the picture.
+- Pieces are due over the whole of `seconds`, even if `loop` is shorter. Those that are due too late
+  are held back. No card is refused because its `loop` is too short for its fall.
+- A `loop` of `null` is refused, as a `seconds` of `null` is.
 - Spaces at the ends of the greeting's lines are left out, and a run of them is drawn as one.
 - A count over 100,000 is refused by its own limit, before the card's size is looked at. So that
   message doesn't give the most pieces for the card's height.
