@@ -63,7 +63,10 @@ spec fn Director.copies(self, number: Int) -> Int {
     + @held_back.count(held => held == number)
 }
 
-pub fn direct(card: Card) -> Outcome {
+pub fn direct(card: Card) -> Outcome { play(card, none) }
+
+// Plays the card's fall, with every piece down by the `deadline`, if there is one.
+fn play(card: Card, deadline: Frame?) -> Outcome {
   // Each piece has kept out of the card's own box, and comes and goes outside the card's edges.
   claim result.film.stage.greeting == card.greeting
   claim result.film.stage.picture == Box { left: 0, top: 0, right: card.width, bottom: card.height }
@@ -92,7 +95,7 @@ pub fn direct(card: Card) -> Outcome {
   wind = Wind(card.weather, edit rng, Parting.of(card, pace_of(card.mix)))
   var cues = schedule(card, edit rng)
   picture = Box { left: 0, top: 0, right: card.width, bottom: card.height }
-  stage = Stage { picture, greeting: card.greeting, ground: card.ground }
+  stage = Stage { picture, greeting: card.greeting, ground: card.ground, deadline }
   var director = Director { stage, wind, rng, piles: Piles(card) }
   var now: Frame = 0
   while not cues.is_empty() or not director.airborne.is_empty() {
@@ -269,8 +272,9 @@ fn Director.land(edit self, spot: Spot, body: Airborne, edit moving: List<Airbor
 const shed_tries = 3
 const shed_speed = 45.0
 
-// Looks for a flight that misses the greeting even if it meets nothing until it's on the ground or
-// out of the picture. Where it will really land depends on piles that are yet to be built.
+// Looks for a flight that misses the greeting and ends in time, even if it meets nothing until it's
+// on the ground or out of the picture. Where it will really land depends on piles that are yet to
+// be built.
 fn clear_way_down(shed: Shed, wind: Wind, edit rng: random.Rng) -> Flight? {
   start = shed.piece.latest()
   push = Vector { x: F64(shed.side.step) * shed_speed, y: 0.0 }

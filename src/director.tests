@@ -367,3 +367,43 @@ test "wherever the box is and whatever the air does, each piece only goes down u
     for i in 1..keys.size { expect keys[i].pose.at.y > keys[i - 1].pose.at.y }
   }
 }
+
+// Piles shed from a ledge and a branch, and the last piece is down after some 16 seconds.
+fn shedding_card(seed: Int) -> Card {
+  Card {
+    ..plain_card(),
+    ledges: [slab(110, 100, 100), slab(0, 170, 110)],
+    branches: [slab(0, 40, 90)],
+    mix: Mix { seeds: 20, leaves: 80, flakes: 200 },
+    seconds: 10,
+    seed,
+  }
+}
+
+test "nothing moves after a deadline, not even what's shed, and each piece is accounted for" {
+  deadline = each(10, 60, 100, 125)
+  Outcome { film, held_back, .. } = play(shedding_card(each(1..=3)), deadline)
+  expect film.pieces.all(piece => piece.latest().frame <= deadline)
+  expect film.pieces.size + held_back.size == 300
+  if deadline >= 100 { expect film.pieces.any(was_shed_past_the_greeting) }
+}
+
+test "a release that would miss the deadline is tried again" {
+  scene = Card { ..plain_card(), seed: each(1..=3) }
+  expect play(scene, none).film.census(85).falling > 0
+  expect play(scene, 85).held_back.is_empty()
+}
+
+test "a deadline hurries nothing, and moves no release to another time" {
+  scene = Card { ..plain_card(), mix: Mix { flakes: 60 }, weather: still_air, seconds: 20 }
+  unhurried = play(scene, none).film.pieces
+  pieces = play(scene, 120).film.pieces
+
+  // Three flakes are due in each second, and one takes four or five to reach the ground.
+  expect 20 <= pieces.count(piece => piece.latest().phase is :resting) <= 25
+  for piece in pieces {
+    same = unhurried.first_where(other => other.number == piece.number) else panic("all get down")
+    expect piece.keys[0].frame == same.keys[0].frame
+    if same.latest().frame < 120 { expect first_flight(piece) == first_flight(same) }
+  }
+}

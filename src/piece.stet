@@ -31,8 +31,8 @@ pub type Phase = falling | resting | gone
 // The piece is in `phase` until its next key, and moves to that key in a straight line.
 pub data Key { frame: Frame, pose: Pose, phase: Phase }
 
-// `ground` is the y of the ground's surface.
-pub data Stage { picture: Box, greeting: Box, ground: Coordinate }
+// `ground` is the y of the ground's surface. If there's a `deadline`, no step may end after it.
+pub data Stage { picture: Box, greeting: Box, ground: Coordinate, deadline: Frame? = none }
 
 pub type Piece {
   pub readonly number: Size,  // which piece of the mix it is
@@ -118,33 +118,34 @@ pub fn Piece.phase_at(self, frame: Frame) -> Phase? {
   @keys[passed].phase
 }
 
-pub fn Piece.can_reach(self, to: Point) -> Bool {
+pub fn Piece.can_reach(self, to: Point, frame: Frame) -> Bool {
+  if @stage.deadline is some(deadline) and frame > deadline { return false }
   @stage.greeting.lets_pass(@latest().pose.at, to, @look.radius) and to.y <= @stage.ground
 }
 
-// Adds a step through the air, and returns true, unless that would cover the greeting or go into
-// the ground. A step that ends out of sight is the piece's last.
+// Adds a step through the air, and returns true, unless that would cover the greeting, go into the
+// ground or miss the deadline. A step that ends out of sight is the piece's last.
 pub fn Piece.fly_to(edit self, frame: Frame, pose: Pose) -> Bool {
   require @latest().phase is :falling, frame > @latest().frame, pose.at != @latest().pose.at
-  claim result == (old self).can_reach(pose.at)
+  claim result == (old self).can_reach(pose.at, frame)
   claim if not result { self == old self }
 
-  if not @can_reach(pose.at) { return false }
+  if not @can_reach(pose.at, frame) { return false }
   phase: Phase = if is_out_of_sight(@stage, pose.at, @look.radius) { :gone } else { :falling }
   @keys.push(Key { frame, pose, phase })
   true
 }
 
-// Adds a step that ends at rest, and returns true, unless that would cover the greeting or go into
-// the ground. package.stet lets only stack.stet call this and `set_off`, so a piece can't rest
-// anywhere else.
+// Adds a step that ends at rest, and returns true, unless that would cover the greeting, go into
+// the ground or miss the deadline. package.stet lets only stack.stet call this and `set_off`, so a
+// piece can't rest anywhere else.
 pub fn Piece.come_to_rest(edit self, frame: Frame, pose: Pose) -> Bool {
   require @latest().phase is :falling, frame > @latest().frame, pose.at != @latest().pose.at
-  claim result == (old self).can_reach(pose.at)
+  claim result == (old self).can_reach(pose.at, frame)
   claim if result { @keys == old @keys + [Key { frame, pose, phase: :resting }] }
   claim @look == old @look and @number == old @number and @stage == old @stage
 
-  if not @can_reach(pose.at) { return false }
+  if not @can_reach(pose.at, frame) { return false }
   @keys.push(Key { frame, pose, phase: :resting })
   true
 }

@@ -41,8 +41,8 @@ pub data Shed { piece: Piece, side: Side, lane: Lane }
 // Names a stack. Level 0 is its column's highest.
 pub data Spot { column: Size, level: Size }
 
-// Why a piece can't land.
-pub type Refusal = covers_greeting | no_room
+// Why a piece can't land. A path isn't clear if it covers the greeting or misses the deadline.
+pub type Refusal = no_clear_path | no_room
 
 pub type Piles { columns: List<List<Stack>>, pub readonly card: ProofOnly<Card> }
   claim every column in @columns {
@@ -566,7 +566,7 @@ fn Landing.spill(edit self, from: Spot, side: Side, after: Frame, launch: fn(She
   piece = @lift(from, max(@at(from).changed_at, after) + 1)
   lane = Lane.below(@at(from).top(), @at(from).perch)
   shed = Shed { piece, side, lane }
-  if not launch(shed) { fail Refusal.covers_greeting }
+  if not launch(shed) { fail Refusal.no_clear_path }
   @shed.push(shed)
 }
 
@@ -592,5 +592,5 @@ fn Landing.put(edit self, spot: Spot, take piece: Piece, frame: Frame, pose: Pos
 
   if not piece.stage.picture.holds(pose.at) { fail Refusal.no_room }
   @remember(spot)
-  if not @columns[spot.column][spot.level].put(piece, frame, pose) { fail Refusal.covers_greeting }
+  if not @columns[spot.column][spot.level].put(piece, frame, pose) { fail Refusal.no_clear_path }
 }

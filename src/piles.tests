@@ -286,7 +286,7 @@ test "a landing is undone if a piece that it sheds has no clear way down" {
   for _ in 0..200 {
     earlier = copy bench.piles.columns
     bench.drop(:flake, 105, max_shed: 0) catch refusal {
-      expect refusal == :covers_greeting and bench.piles.columns == earlier
+      expect refusal == :no_clear_path and bench.piles.columns == earlier
       return
     }
   }
@@ -311,7 +311,7 @@ test "whatever is refused, and however late in an avalanche, the piles are left 
 test "a pile beside the greeting doesn't slide into it" {
   var bench = Bench(), refused = 0
   for _ in 0..50 {
-    bench.drop(:flake, 367) catch :covers_greeting { refused += 1 }
+    bench.drop(:flake, 367) catch :no_clear_path { refused += 1 }
   }
 
   expect refused > 0

@@ -88,10 +88,11 @@ pub fn Stack.seat(self, piece: Piece, x: Coordinate) -> Point {
   }
 }
 
-// Has a falling piece move to its seat, and returns true, unless that would cover the greeting.
+// Has a falling piece move to its seat, and returns true, unless that would cover the greeting or
+// miss the deadline.
 pub fn Stack.put(edit self, take piece: Piece, frame: Frame, pose: Pose) -> Bool {
   require frame >= @changed_at, pose.at == @seat(piece, pose.at.x)
-  claim result == (old piece).can_reach(pose.at)
+  claim result == (old piece).can_reach(pose.at, frame)
   claim if not result { self == old self }
   claim if result {
     @pieces.size == old @pieces.size + 1 and @changed_at == frame
@@ -123,8 +124,8 @@ pub fn Stack.lift(edit self, frame: Frame) -> Piece {
 }
 
 // Moves a shed piece on by a step that no pile has taken, and returns true, unless that would cover
-// the greeting. If it gets to the ground, it rests there, in front of the stacks and in none of
-// them.
+// the greeting or miss the deadline. If it gets to the ground, it rests there, in front of the
+// stacks and in none of them.
 pub fn fall_in_front(edit piece: Piece, frame: Frame, pose: Pose) -> Bool {
   claim piece.number == old piece.number
   claim if result and piece.latest().phase is :resting { lies_on_the_ground(piece) }
