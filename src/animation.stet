@@ -1,13 +1,10 @@
 // Draws a film's pieces as SVG that animates itself, with SMIL and no script. A viewer that can't
 // animate shows the film's last picture.
 import markup
-import ./film { Film }
+import ./film { Film, fade }
 import ./piece { Frame, Key, Piece, Pose, frames_per_second }
 import ./sprites
 import ./track { Channel, is_clear_path }
-
-// The pieces fade out at the end, so that the piles don't blink away as the film repeats.
-const fade = frames_per_second
 
 fn value(channel: Channel, pose: Pose) -> Text {
   match channel {
@@ -19,7 +16,7 @@ fn value(channel: Channel, pose: Pose) -> Text {
 }
 
 pub fn animate(film: Film) -> Html {
-  length = film.length()
+  length = film.length
   timeline = Timeline(length)
   pieces = film.pieces.map(piece => animate_piece(piece, timeline))
   fading =

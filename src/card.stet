@@ -9,6 +9,7 @@ type Offset = Int where 0 <= it <= 10_000
 type Position = F64 where -100_000.0 <= it <= 100_000.0, "must be -100000 to 100000"
 type Corners = List<(Position, Position)> where it.size >= 3, "needs at least three corners"
 pub type Seconds = Int where 1 <= it <= 3600
+pub type LoopSeconds = Int where 2 <= it <= 7200
 pub type Count = Int where 0 <= it <= 100_000
 pub type Breeze = Int where -1000 <= it <= 1000
 pub type Strength = Int where 0 <= it <= 1000
@@ -38,11 +39,15 @@ data CardFile {
   mix: Mix,
   wind: Weather = Weather {},
   seconds: Seconds = 20,
+  loop_seconds: LoopSeconds? = none,
   seed: Int = 1,
   theme: Theme = :dusk,
 }
 
-CardFile is Json
+CardFile is Json {
+  loop_seconds as "loop"
+  null_is_none = false
+}
 
 pub data Card {
   width: Coordinate,
@@ -54,7 +59,8 @@ pub data Card {
   ground: Coordinate,  // the y of its surface
   mix: Mix,
   weather: Weather,
-  seconds: Seconds,  // how long pieces go on being released
+  seconds: Seconds,                   // how long pieces go on being released
+  loop_seconds: LoopSeconds? = none,  // the film's whole length, if that isn't left to the fall
   seed: Int,
   theme: Theme,
 }
@@ -127,6 +133,7 @@ pub fn parse(source: [u8]) -> Card {
     mix: file.mix,
     weather: file.wind,
     seconds: file.seconds,
+    loop_seconds: file.loop_seconds,
     seed: file.seed,
     theme: file.theme,
   }

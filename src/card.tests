@@ -70,3 +70,18 @@ test "a damaged card is read or refused, without a panic" (position: u16, byte: 
   source[Int(position) % source.size] = byte
   _ = parse(source) catch _ { return }
 }
+
+test "loop is 2 to 7,200 or left out, and any other is refused as a bad seconds is" {
+  expect card_with(`"seconds": 5`).loop_seconds is none
+  expect card_with(`"loop": 2`).loop_seconds == 2
+  expect card_with(`"loop": 7200`).loop_seconds == 7200
+  for bad in [-1, 0, 1, 7201] {
+    expect complaint("\"loop\": {bad}") == `"loop": must be 2 to 7200`
+  }
+
+  for bad in ["12.5", "12.0", "1e1", `"12"`, "null", "true", "[]"] {
+    message = complaint("\"loop\": {bad}")
+    expect message.contains("loop")
+    expect message == complaint("\"seconds\": {bad}").replace("seconds", "loop")
+  }
+}

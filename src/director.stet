@@ -2,7 +2,7 @@
 // struck out, as if it had never happened, and tried again from another place.
 import random
 import ./card { Card, Mix }
-import ./film { Film }
+import ./film { Film, fade }
 import ./flight { Flight, pace_of, to_pixels }
 import ./geometry { Box, Point }
 import ./parting { Parting }
@@ -63,7 +63,16 @@ spec fn Director.copies(self, number: Int) -> Int {
     + @held_back.count(held => held == number)
 }
 
-pub fn direct(card: Card) -> Outcome { play(card, none) }
+// A deadline can change a fall that would have met it anyway, since a shed piece needs time to get
+// right down wherever it then lands. So there's only a deadline if the fall doesn't fit without.
+pub fn direct(card: Card) -> Outcome {
+  var outcome = play(card, none)
+  seconds = card.loop_seconds else return outcome
+  length = seconds * frames_per_second
+  if not outcome.film.is_down_by(length - fade) { outcome = play(card, length - fade) }
+  outcome.film.set_length(length)
+  outcome
+}
 
 // Plays the card's fall, with every piece down by the `deadline`, if there is one.
 fn play(card: Card, deadline: Frame?) -> Outcome {

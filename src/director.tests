@@ -146,7 +146,7 @@ test "any small card in any weather is finished, with every piece accounted for"
     seed,
   })
 
-  census = outcome.film.census(outcome.film.length())
+  census = outcome.film.census(outcome.film.length)
   expect census.falling == 0 and census.resting + census.gone + outcome.held_back.size == 21
   numbers = outcome.film.pieces.map(piece => piece.number) + outcome.held_back
   expect numbers.sorted() == List.filled_by(21, number => Size(number))
@@ -406,4 +406,41 @@ test "a deadline hurries nothing, and moves no release to another time" {
     expect piece.keys[0].frame == same.keys[0].frame
     if same.latest().frame < 120 { expect first_flight(piece) == first_flight(same) }
   }
+}
+
+fn last_down(film: Film) -> Int {
+  film.pieces.map(piece => piece.latest().frame).max() else panic("the film has a piece")
+}
+
+test "a wide greeting's snow is down at 32.1 seconds, and is held to fill a loop of 45" {
+  scene = card.parse(wide_greeting)
+  film = direct(Card { ..scene, loop_seconds: 45 }).film
+  expect (last_down(film), film.length) == (321, 450)
+  expect film.pieces == direct(scene).film.pieces
+}
+
+test "the shortest loop that the fall fits changes no path, and a shorter one ends it in time" {
+  scene = shedding_card(each(1..=12))
+  free = direct(scene)
+  shortest = last_down(free.film).ceil_div(10) + 1
+  fitted = direct(Card { ..scene, loop_seconds: shortest })
+  expect fitted.film.length == 10 * shortest and fitted.film.pieces == free.film.pieces
+  expect (fitted.rejected, fitted.held_back) == (free.rejected, free.held_back)
+
+  tight = direct(Card { ..scene, loop_seconds: shortest - 1 }).film
+  expect tight.length == 10 * (shortest - 1) and last_down(tight) <= tight.length - 10
+}
+
+type Brief = Int where 2 <= it <= 16
+
+test "in any weather, the film lasts for its loop, and nothing is falling as it fades" (
+  seconds: Brief,
+  weather: Weather,
+  seed: Int,
+) {
+  mix = Mix { seeds: 3, leaves: 6, flakes: 12 }
+  outcome = direct(Card { ..shedding_card(seed), mix, weather, loop_seconds: seconds })
+  census = outcome.film.census(10 * (seconds - 1))
+  expect outcome.film.length == 10 * seconds
+  expect census.falling == 0 and census.resting + census.gone + outcome.held_back.size == 21
 }

@@ -1,10 +1,17 @@
 // The finished animation: every piece that was released, from back to front.
 import ./piece { Frame, Phase, Piece, Stage, frames_per_second }
 
-// How long the last picture is held before the film starts again.
+// How long the last picture is held before the film starts again, unless it's given a length.
 const hold = 4 * frames_per_second
 
-pub type Film { pub readonly stage: Stage, pub readonly pieces: List<Piece> }
+// The pieces fade out at the end, so that the piles don't blink away as the film repeats.
+pub const fade = frames_per_second
+
+pub type Film {
+  pub readonly stage: Stage,
+  pub readonly pieces: List<Piece>,
+  pub readonly length: Frame,
+}
   // Each piece has kept clear of this film's greeting, and none is left hanging in the air.
   where every piece in pieces {
     piece.stage == stage and piece.latest().phase is not :falling
@@ -17,11 +24,20 @@ pub fn Film.new(stage: Stage, take behind: List<Piece>, take in_front: List<Piec
   // Within each of those, what comes down later is drawn in front.
   behind.sort_by_int(piece => piece.latest().frame)
   in_front.sort_by_int(piece => piece.latest().frame)
-  Film { stage, pieces: behind + in_front }
+  pieces = behind + in_front
+  length = (pieces.map(piece => piece.latest().frame).max() else 0) + hold
+  Film { stage, pieces, length }
 }
 
-pub fn Film.length(self) -> Frame {
-  (@pieces.map(piece => piece.latest().frame).max() else 0) + hold
+pub fn Film.is_down_by(self, frame: Int) -> Bool {
+  @pieces.all(piece => piece.latest().frame <= frame)
+}
+
+// Holds the last picture for a longer or a shorter time. No piece's path changes.
+pub fn Film.set_length(edit self, length: Frame) {
+  require @is_down_by(length - fade)
+
+  @length = length
 }
 
 pub data Census { released: Size = 0, falling: Size = 0, resting: Size = 0, gone: Size = 0 }

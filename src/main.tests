@@ -182,3 +182,67 @@ test "an around that's out of range exits with 2" with scenarios {
       == refusal(`-: "wind.around": must be 0 to 1000`)
   })
 }
+
+fn with_loop(source: Str, seconds: Str) -> Text { "\{\"loop\": {seconds}, {source[1..]}" }
+
+test "--counts has a row for each second of the loop" with scenarios {
+  seconds = each(6, 12, 7200)
+  var counts = """
+      second released  falling  resting     gone
+           0        1        1        0        0
+           1       16       16        0        0
+           2       30       25        0        5
+           3       30        3        8       19
+           4       30        1       10       19
+
+    """
+  for second in 5..=seconds {
+    counts.add("{"{second}".pad_start(8)}       30        0       11       19\n")
+  }
+
+  with_tool(() => {
+    expect run_command("- --counts", input: with_loop(joy(70, 0), "{seconds}"))
+      == CommandResult { stdout: "{counts}30 released, 0 held back, 74 rejected\n" }
+  })
+}
+
+test "an empty mix fills the shortest loop" with scenarios {
+  empty = """
+    \{"width": 240, "height": 140, "seconds": 2, "mix": \{\}, "loop": 2,
+     "greeting": \{"text": "Joy", "x": 70, "y": 40, "width": 100, "height": 40\}\}
+    """
+  counts = """
+      second released  falling  resting     gone
+           0        0        0        0        0
+           1        0        0        0        0
+           2        0        0        0        0
+    0 released, 0 held back, 0 rejected
+    """
+  with_tool(() => {
+    expect run_command("- --counts", input: empty) == CommandResult { stdout: "{counts}\n" }
+    expect run_command("-", input: empty).stdout.contains(`keyTimes="0;.5000;1" dur="2s"`)
+  })
+}
+
+test "in the longest loop, everything repeats together and fades from 7,199" with scenarios {
+  with_tool(() => {
+    source = with_loop(joy(70, 0), "7200")
+    expect run_command("- --seed 3 -o long.svg", input: source) == CommandResult {}
+    image = read_file("long.svg") else panic("nothing was saved")
+    expect image.count(`dur="7200s" repeatCount="indefinite"`) == image.count("<animate")
+    expect image.contains(`values="1;1;0" keyTimes="0;.9998611;1"`)
+  })
+}
+
+test "a bad loop exits with 2" with scenarios {
+  (command, seconds, message) = each(
+    ("-", "1", "must be 2 to 7200"),
+    ("- --counts", "7201", "must be 2 to 7200"),
+    ("-", "12.5", "must be a whole number"),
+  )
+
+  with_tool(() => {
+    expect run_command(command, input: with_loop(joy(70, 0), seconds))
+      == refusal("-: \"loop\": {message}")
+  })
+}

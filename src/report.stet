@@ -5,7 +5,7 @@ import ./piece { frames_per_second }
 
 pub fn counts(outcome: Outcome) -> Text {
   var text = "  second released  falling  resting     gone\n"
-  for second in 0..=outcome.film.length() / frames_per_second {
+  for second in 0..=outcome.film.length / frames_per_second {
     Census { released, falling, resting, gone } = outcome.film.census(second * frames_per_second)
     cells = [second, released, falling, resting, gone].map(number => "{number}".pad_start(8))
     text.add("{cells.join(" ")}\n")
