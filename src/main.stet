@@ -71,9 +71,9 @@ fn read_card(options: Options) -> Card {
   card.parse(source) catch e { fail Failure.bad_input("{options.card.text()}: {e.message}") }
 }
 
-// Returns the output, and how many pieces were held back. It can't reach a clock, the system's
+// Returns the output, and a warning if pieces were held back. It can't reach a clock, the system's
 // random numbers or anything else outside, so the same card always gives the same output.
-fn make(wanted: Card, is_counts: Bool) -> (Text, Size) uses markup.any_html {
+fn make(wanted: Card, is_counts: Bool) -> (Text, Text?) uses markup.any_html {
   outcome = director.direct(wanted)
   output = if is_counts {
     report.counts(outcome)
@@ -81,20 +81,18 @@ fn make(wanted: Card, is_counts: Bool) -> (Text, Size) uses markup.any_html {
     backdrop.document(wanted, animation.animate(outcome.film))
   }
 
-  (output, outcome.held_back.size)
+  (output, report.warning(outcome))
 }
 
 fn run(options: Options) {
   var wanted = read_card(options)
   if options.seed is some(seed) { wanted.seed = seed }
-  (output, held_back) = make(wanted, options.counts)
+  (output, warning) = make(wanted, options.counts)
   io.save_or_print(options.out?.path(), add => add(output)) catch e {
     fail Failure.write_failed("{e}")
   }
 
-  if held_back > 0 {
-    Log.line("seedfall: held back {held_back} of the mix, for want of a clear path")
-  }
+  if warning is some(message) { Log.line("seedfall: {system.unquoted_line(message)}") }
 }
 
 // Prints the message on standard error, with any control characters escaped, and returns the code.

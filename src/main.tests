@@ -246,3 +246,18 @@ test "a bad loop exits with 2" with scenarios {
       == refusal("-: \"loop\": {message}")
   })
 }
+
+test "the warning names the loop only if that was too short for the fall" with scenarios {
+  blocked =
+    `{"greeting": {"text": "", "x": 0, "y": 0, "width": 800, "height": 536}, "mix": {"leaves": 2}}`
+  with_tool(() => {
+    expect run_command("- -o out.svg", input: with_loop(blocked, "60"))
+      == CommandResult { stderr: "seedfall: held back 2 of the mix, for want of a clear path\n" }
+
+    short = run_command("-", input: with_loop(small_card, "2"))
+    held_back = 9 - short.stdout.count("<use ")
+    reason = "for want of a clear path that ends in time for the loop"
+    expect short.exit_code == 0 and short.stdout.contains(`dur="2s"`)
+    expect short.stderr == "seedfall: held back {held_back} of the mix, {reason}\n"
+  })
+}

@@ -1,4 +1,4 @@
-// The table that --counts prints.
+// The table that --counts prints, and the warning of pieces that were held back.
 import ./director { Outcome }
 import ./film { Census }
 import ./piece { frames_per_second }
@@ -14,4 +14,10 @@ pub fn counts(outcome: Outcome) -> Text {
   text.add("{outcome.film.pieces.size} released, {outcome.held_back.size} held back, ")
   text.add("{outcome.rejected} rejected\n")
   text
+}
+
+pub fn warning(outcome: Outcome) -> Text? {
+  if outcome.held_back.is_empty() { return none }
+  timely = if outcome.film.stage.deadline is none { "" } else { " that ends in time for the loop" }
+  "held back {outcome.held_back.size} of the mix, for want of a clear path{timely}"
 }
