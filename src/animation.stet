@@ -16,6 +16,9 @@ fn value(channel: Channel, pose: Pose) -> Text {
 }
 
 pub fn animate(film: Film) -> Html {
+  // Everything that moves or fades is timed by the film's whole length, so it all repeats together.
+  claim before Timeline.element(timed, _, _, _) { timed.length == film.length }
+
   length = film.length
   timeline = Timeline(length)
   pieces = film.pieces.map(piece => animate_piece(piece, timeline))

@@ -93,6 +93,11 @@ pub fn parse(source: [u8]) -> Card {
     json.decode_strict<CardFile>(source) returns given and result.weather == given.wind
   }
 
+  // So is the loop's length.
+  claim if succeeds {
+    json.decode_strict<CardFile>(source) returns given and result.loop_seconds == given.loop_seconds
+  }
+
   // Neither the ground nor any outline was found to overlap the box.
   claim if succeeds {
     result.greeting.bottom <= result.ground

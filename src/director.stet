@@ -66,16 +66,6 @@ spec fn Director.copies(self, number: Int) -> Int {
 // A deadline can change a fall that would have met it anyway, since a shed piece needs time to get
 // right down wherever it then lands. So there's only a deadline if the fall doesn't fit without.
 pub fn direct(card: Card) -> Outcome {
-  var outcome = play(card, none)
-  seconds = card.loop_seconds else return outcome
-  length = seconds * frames_per_second
-  if not outcome.film.is_down_by(length - fade) { outcome = play(card, length - fade) }
-  outcome.film.set_length(length)
-  outcome
-}
-
-// Plays the card's fall, with every piece down by the `deadline`, if there is one.
-fn play(card: Card, deadline: Frame?) -> Outcome {
   // Each piece has kept out of the card's own box, and comes and goes outside the card's edges.
   claim result.film.stage.greeting == card.greeting
   claim result.film.stage.picture == Box { left: 0, top: 0, right: card.width, bottom: card.height }
@@ -90,6 +80,43 @@ fn play(card: Card, deadline: Frame?) -> Outcome {
   }
 
   // Whatever is left in the picture lies on the card's scenery, or on another of the film's pieces.
+  claim every piece in result.film.pieces {
+    piece.latest().phase is :gone or is_supported(piece, card, result.film.pieces)
+  }
+
+  // The film lasts for the card's loop, however long the fall would take.
+  claim if card.loop_seconds is some(given) { result.film.length == 10 * given }
+
+  // If the fall is over with a second of the loop to spare, every piece moves as it does with none.
+  claim if card.loop_seconds is some(given)
+      and play(card, none) returns free
+      and every piece in free.film.pieces { piece.latest().frame <= 10 * (given - 1) } {
+    result.film.pieces == free.film.pieces
+  }
+
+  var outcome = play(card, none)
+  seconds = card.loop_seconds else return outcome
+  length = seconds * frames_per_second
+  if not outcome.film.is_down_by(length - fade) { outcome = play(card, length - fade) }
+  outcome.film.set_length(length)
+  outcome
+}
+
+// Plays the card's fall, with every piece down by the `deadline`, if there is one.
+fn play(card: Card, deadline: Frame?) -> Outcome {
+  // `direct` passes these three on, for whichever fall it keeps.
+  claim result.film.stage == Stage {
+    picture: Box { left: 0, top: 0, right: card.width, bottom: card.height },
+    greeting: card.greeting,
+    ground: card.ground,
+    deadline,
+  }
+
+  claim every n: Int {
+    copies(result.film.pieces, n) + result.held_back.count(held => held == n)
+      == Int(is_in_mix(card.mix, n))
+  }
+
   claim every piece in result.film.pieces {
     piece.latest().phase is :gone or is_supported(piece, card, result.film.pieces)
   }

@@ -16,6 +16,8 @@ pub type Film {
   where every piece in pieces {
     piece.stage == stage and piece.latest().phase is not :falling
   }
+  // Nothing moves in the last second, so no piece fades or is cut off on its way down.
+  claim every piece in @pieces { piece.latest().frame + 10 <= @length }
 
 // The pieces `in_front` are drawn over all those `behind`.
 pub fn Film.new(stage: Stage, take behind: List<Piece>, take in_front: List<Piece> = []) -> Film {
@@ -35,7 +37,7 @@ pub fn Film.is_down_by(self, frame: Int) -> Bool {
 
 // Holds the last picture for a longer or a shorter time. No piece's path changes.
 pub fn Film.set_length(edit self, length: Frame) {
-  require @is_down_by(length - fade)
+  proved require @is_down_by(length - fade)
 
   @length = length
 }

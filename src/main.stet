@@ -47,6 +47,12 @@ claim before director.direct(wanted) {
   last card.parse returned given and wanted.weather == given.weather
 }
 
+// The film lasts for that card's loop, whatever --seed says.
+claim before animation.animate(film) {
+  last card.parse returned given
+    and if given.loop_seconds is some(seconds) { film.length == 10 * seconds }
+}
+
 // No work starts on a card whose pieces, times its height in pixels, come to over 20,000,000.
 claim before director.direct(wanted) {
   (wanted.mix.seeds + wanted.mix.leaves + wanted.mix.flakes) * wanted.height <= 20_000_000 * 10

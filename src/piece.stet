@@ -53,6 +53,11 @@ pub type Piece {
   // Its middle is never below the ground's surface. That goes for the straight steps between too.
   claim every key in @keys { key.pose.at.y <= @stage.ground }
 
+  // It never comes to rest, or leaves the picture, after the deadline.
+  claim every key in @keys {
+    if key.phase is not :falling and @stage.deadline is some(deadline) { key.frame <= deadline }
+  }
+
   // It starts out of sight, and it's only ever gone when it's out of sight.
   claim is_out_of_sight(@stage, @keys[0].pose.at, @look.radius)
   claim every key in @keys {
