@@ -184,6 +184,7 @@ def audit(card, svg):
     picture = (0, 10 * card["width"]), (0, 10 * card["height"])
     ground = 10 * (card["height"] - card["ground"])
 
+    check_timing(card, root, fading, pieces)
     check_backdrop(card, root, named)
     check_lettering(card, named["greeting"], greeting)
 
@@ -214,6 +215,18 @@ def audit(card, svg):
     check_steepness(floors, rests)
     check_counts(card, pieces, rests, exits)
     return sum(rest.end != math.inf for rest in rests)
+
+
+def check_timing(card, root, fading, pieces):
+    """Everything repeats together and on time, and is down before it fades in the last second."""
+    last_down = max((end for piece in pieces for _, end, a, b in piece.steps if a != b), default=0)
+    length = 10 * card["loop"] if "loop" in card else last_down + 40
+    for motion in fading, *root.iter(SVG + "animateTransform"):
+        assert (motion.get("dur"), motion.get("repeatCount")) == (f"{length / 10:g}s", "indefinite"), "is mistimed"
+    assert last_down <= length - 10, "fades in the air"
+    assert fading.get("values") == "1;1;0", "fades wrongly"
+    assert [round(time * length, 1) for time in numbers(fading.get("keyTimes"))] == [0, length - 10, length], \
+        "fades wrongly"
 
 
 def outlines(card, field):
@@ -420,11 +433,13 @@ def check_steepness(floors, rests):
 
 def check_counts(card, pieces, rests, exits):
     _, *rows, summary = run(card, "--counts").splitlines()
+    assert "loop" not in card or [numbers(row)[0] for row in rows] == list(range(card["loop"] + 1))
+    moving = Counter(frame for piece in pieces for start, end, a, b in piece.steps if a != b
+                     for frame in range(start, end))
     for row in rows:
         frame = 10 * numbers(row)[0]
         released = sum(piece.released <= frame for piece in pieces)
-        falling = sum(a != b and start <= frame < end
-                      for piece in pieces for start, end, a, b in piece.steps)
+        falling = moving[frame]
         resting = sum(rest.start <= frame < rest.end for rest in rests)
         gone = sum(start <= frame for start in exits)
         assert numbers(row)[1:] == [released, falling, resting, gone], f"miscounted: {row}"
@@ -543,7 +558,7 @@ def expect_fault(complaint, card, svg):
 def check_the_audit():
     """Spoils a good SVG in one way at a time, to show that the audit would notice."""
     card = {
-        "width": 210, "height": 200, "ground": 20, "seconds": 4, "branches": [],
+        "width": 210, "height": 200, "ground": 20, "seconds": 4, "loop": 15, "branches": [],
         "greeting": {"text": "Hi", "x": 160, "y": 20, "width": 40, "height": 20},
         "ledges": [[[0, 100], [70, 100], [70, 110], [0, 110]], [[28, 110], [38, 110], [38, 180], [28, 180]]],
         "mix": {"leaves": 4, "flakes": 30},
@@ -556,6 +571,8 @@ def check_the_audit():
         ("is stretched", r'(type="scale" values=")1', r"\g<1>3"),
         ("is shifted", r"id='pieces'", "id='pieces' transform='translate(90 0)'"),
         ("is shifted", r'scale\(10\)', "translate(90 0) scale(10)"),
+        ("is mistimed", r'repeatCount="indefinite"', 'repeatCount="1"'),
+        ("fades wrongly", r'keyTimes=".*?"', 'keyTimes="0;.5;1"'),
         ("scenery differs", r"700,1000", "700,990"),
         ("lettering is out of place", r'<text x="[\d.]+"', '<text x="150"'),
         ("lettering is out of place", r'(<text x="[\d.]+") y="[\d.]+"', r'\1 y="39"'),
@@ -574,6 +591,9 @@ def check_the_audit():
 
     # The first of these is well supported, and only differs from what --counts says.
     expect_fault("miscounted", card, with_flakes((105, 987), (110, 961), (1000, 1787)))
+    expect_fault("is mistimed", {**card, "loop": 60}, svg)
+    late = re.sub(r'dur=".*?"', 'dur="10s"', with_flakes((105, 987))).replace("0;.05;1", "0;.91;1")
+    expect_fault("fades in the air", {**card, "loop": 10}, late)
     expect_fault("floats", card, with_flakes((105, 1113)))  # hanging under the ledge
     expect_fault("floats", card, with_flakes((105, 1087)))  # lying on its underside
     expect_fault("floats", card, with_flakes((315, 1087)))  # on the post's top, which the ledge covers
@@ -621,4 +641,14 @@ for make_card, count in (random_card, 8), (roofed_card, 4), (tall_card, 4), (low
     for seed in range(count):
         print(make_card.__name__, seed, "in parting air")
         card = parted(make_card(random.Random(seed)), [1000, 150, 40, 1][seed % 4])
+        audit(card, run(card))
+
+card = {**parted(WIDE_GREETING, 150), "loop": 45}
+audit(card, run(card))
+
+# Most of these loops are too short for the fall.
+for make_card in random_card, roofed_card, tall_card, low_card:
+    for seed, loop in enumerate([2, 5, 9, 21, 7200]):
+        print(make_card.__name__, seed, "in a loop of", loop)
+        card = {**parted(make_card(random.Random(seed)), seed % 2 * 150), "loop": loop}
         audit(card, run(card))

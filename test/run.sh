@@ -66,6 +66,12 @@ sed -e 's/"flakes": 1200/"flakes": 20000/' -e 's/"seconds": 26/"seconds": 3600/'
 expect_exit 0 "$PROGRAM" long.json --counts
 expect_text out '20024 released, 0 held back'
 
+# The same in the longest loop, and in one that ends as the last pieces are released.
+for seconds in 7200 3600; do
+  sed "s/\"seconds\": 3600/&, \"loop\": $seconds/" long.json | expect_exit 0 "$PROGRAM" - --counts
+  [ "$(tail -n 3 out | head -n 1 | awk '{ print $1, $3 }')" = "$((seconds - 1)) 0" ]
+done
+
 # The most pieces that the tallest card can have, and one more.
 tall_card() {
   echo '{"height": 10000, "mix": {"seeds": '"$1"', "leaves": 1000, "flakes": 1000},
