@@ -40,6 +40,7 @@ A card is a JSON file, or `-` for standard input. Lengths are in pixels, from th
 | `ground` | The depth of the ground along the bottom | 24 |
 | `wind` | `breeze`, which blows left if it's negative, `gusts` and `around`, up to 1,000 pixels a second | 8, 70, 0 |
 | `seconds` | How long pieces go on being released, up to 3,600 | 20 |
+| `loop` | The film's whole length, a whole number of seconds from 2 to 7,200, and see below | the fall's, and 4 more |
 | `seed` | Chooses the gusts and the releases | 1 |
 | `theme` | `dusk`, `night` or `dawn` | `dusk` |
 
@@ -53,6 +54,24 @@ wide they took 680 MB, and made a file of 83 MB. 2,000 flakes on a card 10,000 s
 490 MB. A card that fills up is slow, since each piece that's held back is tried 200 times: 300,000
 on a card 66 high took 55 s. So are hundreds of ledges above one another: 1,000 flakes took 5 to 20
 s on 500 of them, and minutes on 2,000.
+
+## Choosing how long the loop lasts
+
+With `"loop": 45`, the film starts again after exactly 45 seconds, whatever the seed. Nothing is
+sped up or slowed down. The last picture is held to fill the time, and the pieces fade in the final
+second. `--counts` has a row for each second from 0 to 45.
+
+If the fall is over before that final second, the pieces move just as they do without `loop`. If it
+isn't, a release that would end too late is replaced by a quicker one, or else held back, with a
+warning. So the last pieces tend to land high up, keep to the card's sides or blow away, and any
+that are due in the final second or later are held back.
+
+For a full fall, allow about 20 seconds more than `seconds` on a card 560 high, and more on a taller
+one. The winter card, whose `seconds` is 26, holds nothing back in a loop of 40 on seeds 1 to 10.
+
+A card whose loop is too short takes about twice as long to make. In still air it can take far
+longer, since so many tries fail: 2,000 flakes on a card 10,000 square took 95 s and 730 MB in a
+loop of 150.
 
 ## Carrying the fall round the greeting
 
@@ -152,6 +171,17 @@ All the proofs above hold whatever `around` is. Air that did nothing would keep 
 only tested that it carries pieces round, smoothly and spread out, and that fewer blow away. It's
 also only tested that a piece in flight keeps going down, and that a seed's gusts stay the same.
 
+**The loop.** Proved:
+- The film that's drawn lasts for the `loop` in the card's JSON, whatever the seed. The fade and
+  every piece's motion are timed by that one length.
+- Every piece's last keyframe is at least a second before the film's end.
+- If the fall without `loop` is over by then, the film has just the same pieces, on the same paths.
+
+All the proofs above hold whatever `loop` is. Holding every piece back from a loop that's too short
+would keep these, so it's only tested that it still has those that can get down in time, unhurried.
+It's also only tested that the times are turned into the right SVG text, and that a card without
+`loop` is as it was.
+
 **The same picture each time.** The compiler checks that making it uses no clock, no outside random
 numbers and no other input than the card. That a seed repeats is tested too.
 
@@ -161,7 +191,7 @@ stretched, each step of a flight moves, and a shed piece's way down is still cle
 the size of the greeting's font, which browsers limit.
 
 How the pieces move is only tested. test/audit.py reads finished SVGs as a viewer would, for the
-example cards, three with deep snow, 59 random ones and 22 in parting air. It checks the box, the
-ground, the still picture, the lettering, the scenery, the support of every rest, what's drawn in
-front, that ledges catch, the steepness of the piles and the counts. It also spoils an SVG in 24
-ways, and has to notice each.
+example cards, three with deep snow, 59 random ones, 22 in parting air and 21 with a `loop`. It
+checks the box, the ground, the still picture, the lettering, the scenery, the support of every
+rest, what's drawn in front, that ledges catch, the steepness of the piles, the timing and the
+counts. It also spoils an SVG in 28 ways, and has to notice each.
