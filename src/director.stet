@@ -84,6 +84,11 @@ pub fn direct(card: Card) -> Outcome {
     piece.latest().phase is :gone or is_supported(piece, card, result.film.pieces)
   }
 
+  // The air only parts by the card's own `around`, and not at all if that's 0.
+  claim before Wind.new(parting: given) {
+    if given is some(air) { air.around == card.weather.around and air.around > 0 }
+  }
+
   // The film lasts for the card's loop, however long the fall would take.
   claim if card.loop_seconds is some(given) { result.film.length == 10 * given }
 
@@ -119,11 +124,6 @@ fn play(card: Card, deadline: Frame?) -> Outcome {
 
   claim every piece in result.film.pieces {
     piece.latest().phase is :gone or is_supported(piece, card, result.film.pieces)
-  }
-
-  // The air only parts by the card's own `around`, and not at all if that's 0.
-  claim before Wind.new(parting: given) {
-    if given is some(air) { air.around == card.weather.around and air.around > 0 }
   }
 
   // The wind is drawn first, so that changing the mix doesn't change the gusts.
