@@ -96,102 +96,96 @@ Where it can't help:
 
 ## What's proved, and what isn't
 
-The proofs hold for every card, in a run that finishes. That every flight and avalanche ends is only
-tested.
+The proofs hold for every card, whatever its `around` and `loop`. They share four gaps, which are
+only tested:
+- **Finishing.** That every flight and avalanche comes to an end.
+- **Reading.** The box, the ground, the wind and `loop` are proved to be those in the card's JSON.
+  The card's size, its mix and its outlines aren't.
+- **Writing.** The proofs are about the numbers that say where each piece is, and when. They don't
+  cover turning those into the SVG, its still picture or the `--counts` table, or drawing the
+  scenery and the lettering.
+- **Holding back.** A film that held every piece back would break none of the rules on how pieces
+  move and rest. Tests show that they're released, land, slide and spill when they can.
 
 **The greeting.** Proved:
-- The box that the pieces keep out of is the one in the card's JSON, and the backdrop is given the
-  same box.
-- No piece's disc enters it, at a keyframe or at any instant between two, whether the piece is
+- Each piece is treated as a disc, and no disc enters the box at any instant, whether the piece is
   falling, resting, sliding or shed.
-- The keyframes that are written, with straight runs left out, pass through all of the piece's own
-  at the right frames, and keep out of the box at every instant too.
+- The SVG is given fewer points for a straight run, but the path and its timing are the same.
+- A card is refused if its ground reaches into the box, or if a ledge or a branch is found to.
 
-That stops at the numbers. It's only tested that they're turned into the right SVG text, that each
-drawing fits in its disc, that the still picture is the film's last, and that the lettering lies in
-the box. A card is proved to be refused if its ground reaches into the box, or an outline is found
-to. Finding that is only tested, against a plain model.
+Only tested: finding such a ledge or branch, and that each drawing fits in its disc. The lettering
+is fitted to the box by an estimate of its size, so the tip of a letter can reach outside.
 
-**The ground.** Proved:
-- The ground that the pieces keep out of is the one in the card's JSON, and the backdrop is given
-  the same one. It's never below the card's bottom edge.
-- No piece's middle is below its surface at any keyframe, of the piece's own or of those that are
-  written. A piece goes straight from each to the next, so none sinks or leaves by the bottom.
+**The ground.** Proved: no piece's middle is ever below the ground's surface, which is never below
+the card's bottom edge. So none sinks or leaves by the bottom.
 
-That stops at the numbers too. It's only tested that a shed piece rests in front of the piles just
-when none can take it, that it's drawn over them, and that pieces aren't held back instead.
+**The size.** Proved: no film is started for a card that's over the limit, and no other card is
+refused for having too many pieces for its height.
 
-**The size.** Proved: no film is started for a card that's over the limit, and the check of the size
-refuses only those. The message, the exit code and that nothing is written are only tested.
+Only tested: the message, the exit code and that nothing is written.
 
 **The counts.** Proved:
 - Each piece of the mix is in the film exactly once, or else was held back, and there are no others.
 - A piece starts out of sight, moves while it's falling, keeps still while it rests, and is only
   gone when it's out of sight.
-- At every frame, the counts of falling, resting and gone pieces are those that the keyframes give,
-  and they add up to the number released.
+- At every frame, the counts of falling, resting and gone pieces match what the pieces are doing,
+  and add up to the number released.
 
-It's only tested that each kind gets its share of the mix, that pieces aren't held back needlessly,
-that the SVG draws each one once, and that `--counts` prints the right table.
+Only tested: that there are as many seeds, leaves and flakes as the mix asks for.
 
-**Resting.** Proved:
-- Each stack's floor is the ground, or a top of one of the card's ledges or branches: within 0.05
-  pixels of an edge that's level enough, with the shape just below it. So it's never a side or an
-  underside.
-- The lowest piece of a stack lies on that floor, and every other lies on the one below, which got
-  there no later. Each is within 3 pixels of the stack's middle. Only the top one can leave.
-- In the film's last picture, each piece that isn't gone lies on such a floor, or on another of the
-  film's pieces.
-- A piece that rests in front of the piles lies on the ground, between the card's sides.
+**Resting.** A pile is a row of narrow stacks. Proved:
+- Each stack stands on the ground, or on a top of a ledge or a branch that's level enough. It's
+  never on a side or an underside.
+- Each piece in a stack lies on its floor, or on the piece below, which got there no later. Only the
+  top piece can leave.
+- The only other place to rest is on the ground in front of the piles, between the card's sides.
+- In the last picture, each piece that isn't gone lies on such a floor, or on another piece.
 
-The compiler lets only src/stack.stet start or end a rest. It's only tested that no other shape
-hides a floor, that no top is overlooked, that a ledge stops each new piece that comes down on it,
-that a lower pile catches a shed one, and that in the last picture each drawing touches what it lies
-on.
+Only tested:
+- No top is overlooked, and none that's hidden by another shape is used.
+- A ledge stops each new piece that comes down on it.
+- A shed piece is caught by a lower pile if one can take it, and otherwise is drawn in front.
+- In the last picture, each drawing touches what it lies on.
 
 **Shedding.** Proved:
-- Once a landing's avalanche has played out, no pile is too steep, as NOTES.md defines that: on a
-  level or sloping ledge, at its end, on a branch or on the ground. It may be during the avalanche.
-- Nothing goes over the front of a pile unless it stands more than 8.6 pixels above its floor, and
-  above any drift that has buried that.
-- A landing sets nothing moving until after the frame in which the piece meets the pile.
-- A landing that's refused, at any point of its avalanche, leaves the piles exactly as they were.
+- In the last picture no pile is too steep, as NOTES.md defines that: on a ledge, at its end, on a
+  branch or on the ground.
+- A pile only sheds over the front if it's more than 8.6 pixels deep, measured from its floor, or
+  from the top of a drift that has buried that.
+- An avalanche doesn't start until after the piece that causes it has met the pile.
+- A landing that's struck out, even partway through its avalanche, leaves the piles as they were.
 
-Landings aren't worked out in the order that they're seen, so the first of those says how the piles
-end up, and not how they look at each frame. It's only tested that none stands too steep for two
-seconds of the film. Refusing every landing would keep all four, so tests show that pieces do land,
-slide and spill, that a branch holds its full depth, and that a drift grows over a fallen one.
+How steep the piles are earlier in the film isn't proved. On the cards that are tested none stays
+too steep for two seconds, but one that's fed as fast as it sheds can. It's also only tested that a
+branch holds its full depth, and that a drift grows over a fallen branch.
 
 **The parting air.** Proved:
-- At any place and time, what it adds to the breeze and the gusts is no faster than the `around` in
-  the card's JSON, and never blows upward.
+- What it adds to the breeze and the gusts is never faster than `around`, and never blows upward.
 - Nothing is added if `around` is 0, or the box is less than 30 pixels from both sides.
 
-All the proofs above hold whatever `around` is. Air that did nothing would keep these two, so it's
-only tested that it carries pieces round, smoothly and spread out, and that fewer blow away. It's
-also only tested that a piece in flight keeps going down, and that a seed's gusts stay the same.
+Only tested: that it does carry pieces round, smoothly and spread out, that fewer blow away, that a
+piece in flight keeps going down, and that a seed's gusts stay the same.
 
 **The loop.** Proved:
-- The film that's drawn lasts for the `loop` in the card's JSON, whatever the seed. The fade and
-  every piece's motion are timed by that one length.
-- Every piece's last keyframe is at least a second before the film's end.
-- If the fall without `loop` is over by then, the film has just the same pieces, on the same paths.
+- The film's length is `loop`, whatever the seed.
+- No piece moves in the film's last second.
+- If the fall is over by then anyway, fitting it to the loop changes no piece's path.
 
-All the proofs above hold whatever `loop` is. Holding every piece back from a loop that's too short
-would keep these, so it's only tested that it still has those that can get down in time, unhurried.
-It's also only tested that the times are turned into the right SVG text, and that a card without
-`loop` is as it was.
+Only tested: that everything in the SVG repeats together after that length, and fades in the last
+second; that `loop` has no other effect on the fall, such as speeding it up; and that a card without
+`loop` is as it was before there was such a field.
 
 **The same picture each time.** The compiler checks that making it uses no clock, no outside random
 numbers and no other input than the card. That a seed repeats is tested too.
 
-**Checked on every run,** with a panic if it fails: all of a film's pieces were kept out of the
-film's own box and ground, none starts below the ground or is left in the air, no drawing is
-stretched, each step of a flight moves, and a shed piece's way down is still clear of both. So is
-the size of the greeting's font, which browsers limit.
+**Checked on every run.** The command stops with a panic, and writes nothing, unless:
+- Every piece was kept out of the same box and ground, and none starts below the ground.
+- No piece is left in the air at the end, or stops there on its way down.
+- A shed piece's way down is still clear when it takes it.
+- No drawing is stretched, and the greeting's font isn't too large for Chromium.
 
-How the pieces move is only tested. test/audit.py reads finished SVGs as a viewer would, for the
-example cards, three with deep snow, 59 random ones, 22 in parting air and 21 with a `loop`. It
-checks the box, the ground, the still picture, the lettering, the scenery, the support of every
-rest, what's drawn in front, that ledges catch, the steepness of the piles, the timing and the
-counts. It also spoils an SVG in 28 ways, and has to notice each.
+**The tests.** How the pieces move is only tested. test/audit.py reads finished SVGs as a viewer
+would, for the example cards, three with deep snow, 59 random ones, 22 in parting air and 21 with a
+`loop`. It checks the box, the ground, the still picture, where the lettering is placed, the
+scenery, the support of every rest, what's drawn in front, that ledges catch, the steepness of the
+piles, the timing and the counts. It also spoils an SVG in 28 ways, and has to notice each.
