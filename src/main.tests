@@ -261,3 +261,25 @@ test "the warning names the loop only if that was too short for the fall" with s
     expect short.stderr == "seedfall: held back {held_back} of the mix, {reason}\n"
   })
 }
+
+fn lettered(text: Str, box: Str) -> Text {
+  "\{\"theme\": \"night\", \"mix\": \{\}, \"greeting\": \{\"text\": \"{text}\", {box}\}\}"
+}
+
+// Returns each value that an attribute has in the image.
+fn values_of(attribute: Str, image: Str) -> List<Text> {
+  image.split_text(" {attribute}=\"").list()[1..].map(rest => "{rest.cut('"').0}")
+}
+
+test "each line of the greeting reads in its own direction" with scenarios {
+  source = lettered(
+    `שנה טובה!\nשלום Anna ומשפחה\nHappy new year!`,
+    `"x": 150, "y": 120, "width": 500, "height": 240`,
+  )
+
+  with_tool(() => {
+    expect run_command("- -o rtl.svg", input: source) == CommandResult {}
+    image = read_file("rtl.svg") else panic("nothing was saved")
+    expect values_of("direction", image) == ["rtl", "rtl", "ltr"]
+  })
+}
