@@ -6,6 +6,8 @@ import os
 import random
 import re
 import subprocess
+import sys
+import unicodedata
 import xml.etree.ElementTree as ET
 from collections import Counter, defaultdict, namedtuple
 from fractions import Fraction
@@ -251,14 +253,22 @@ def check_backdrop(card, root, named):
         assert all(shape.get("fill-rule") == "evenodd" for shape in named[field])
 
 
+def check_directions(lines):
+    """Each line reads as its first letter does, by Python's own Unicode tables."""
+    for line in lines:
+        first = next((unicodedata.bidirectional(c) for c in line.text or "" if c.isalpha()), "L")
+        assert line.get("direction") == ("rtl" if first in ("R", "AL") else "ltr"), f"reads wrongly: {line.text}"
+
+
 def check_lettering(card, group, box):
     """Letters are taken to reach 0.9 of their size above the baseline, and 0.3 below."""
     (left, right), (top, bottom) = box
     assert [line.text or "" for line in group] == card["greeting"]["text"].split("\n")
     assert group.get("text-anchor") == "middle"
+    check_directions(group)
     clear_from, widest = top, 0
     for line in group:
-        assert set(line.attrib) == {"x", "y", "font-size", "textLength", "lengthAdjust"}
+        assert set(line.attrib) == {"x", "y", "font-size", "textLength", "lengthAdjust", "direction"}
         x, y, size, length = (10 * float(line.get(key)) for key in ("x", "y", "font-size", "textLength"))
         assert x == (left + right) / 2 and length <= right - left, "lettering is out of place"
         assert clear_from <= y - 0.9 * size and y + 0.3 * size <= bottom, "lettering is out of place"
@@ -576,6 +586,7 @@ def check_the_audit():
         ("scenery differs", r"700,1000", "700,990"),
         ("lettering is out of place", r'<text x="[\d.]+"', '<text x="150"'),
         ("lettering is out of place", r'(<text x="[\d.]+") y="[\d.]+"', r'\1 y="39"'),
+        ("reads wrongly", r'direction="ltr"', 'direction="rtl"'),
         ("lettering is small", r'font-size=".*?" textLength=".*?"', 'font-size=".9" textLength=".9"'),
     ]:
         expect_fault(complaint, card, re.sub(pattern, replacement, svg, count=1))
@@ -611,7 +622,18 @@ def check_the_audit():
     expect_fault("too steep", card, with_flakes((600, 987), (670, 987), (670, 961), (670, 935)))  # at the end
 
 
+def check_every_character():
+    """Each of Unicode's characters starts a line, ahead of a letter that reads the other way if it's one."""
+    characters = [c for c in map(chr, range(sys.maxunicode + 1)) if c.isprintable()]
+    text = "\n".join(c + ("a" if unicodedata.bidirectional(c) in ("R", "AL") else "א") for c in characters)
+    svg = run({"greeting": {"text": text, "x": 0, "y": 0, "width": 800, "height": 500}, "mix": {}})
+    lines = list(ET.fromstring(svg).iter(SVG + "text"))
+    assert len(lines) == len(characters)
+    check_directions(lines)
+
+
 check_the_audit()
+check_every_character()
 examples = sorted((Path(__file__).parent.parent / "cards").glob("*.json"))
 assert examples
 for example in examples:

@@ -1,0 +1,94 @@
+#!/usr/bin/env python3
+"""Has real viewers draw the built program's SVGs: Chromium, and librsvg, which can't animate.
+Each check draws two things that ought to look alike, so there are no stored pictures."""
+import ctypes
+import ctypes.util
+import html
+import json
+import os
+import random
+import re
+import shutil
+import subprocess
+import sys
+from pathlib import Path
+
+if not (shutil.which("chromium") and ctypes.util.find_library("rsvg-2")):
+    Path(os.environ["SKIP_FILE"]).write_text("it needs Chromium and librsvg")
+    sys.exit()
+
+rsvg, cairo, gobject = (ctypes.CDLL(ctypes.util.find_library(name)) for name in ("rsvg-2", "cairo", "gobject-2.0"))
+
+
+def run(card):
+    return subprocess.run([os.environ["PROGRAM"], "-"], input=json.dumps(card),
+                          capture_output=True, text=True, check=True).stdout
+
+
+def lettered(text, width=300, height=100):
+    """A card with nothing but its greeting, which has 50 pixels all round it."""
+    return {"width": width + 100, "height": height + 100, "theme": "night", "mix": {},
+            "greeting": {"text": text, "x": 50, "y": 50, "width": width, "height": height}}
+
+
+def size_of(svg):
+    return tuple(map(int, re.search(r'width="(\d+)" height="(\d+)"', svg).groups()))
+
+
+def in_librsvg(svg):
+    """Returns the picture's pixels."""
+    def new(function, *arguments):
+        function.restype = ctypes.c_void_p
+        pointer = function(*arguments)
+        assert pointer, f"{function.__name__} failed"
+        return ctypes.c_void_p(pointer)
+
+    (width, height), source = size_of(svg), svg.encode()
+    pixels = ctypes.create_string_buffer(4 * width * height)
+    surface = new(cairo.cairo_image_surface_create_for_data, pixels, 0, width, height, 4 * width)
+    context = new(cairo.cairo_create, surface)
+    handle = new(rsvg.rsvg_handle_new_from_data, source, ctypes.c_size_t(len(source)), None)
+    assert rsvg.rsvg_handle_render_document(handle, context, (ctypes.c_double * 4)(0, 0, width, height), None)
+    gobject.g_object_unref(handle)
+    cairo.cairo_destroy(context)
+    cairo.cairo_surface_destroy(surface)
+    return pixels.raw
+
+
+def in_chromium(pages, size):
+    """Returns one picture of all the pages, each in a frame of this size, three seconds into its films."""
+    width, height = size
+    pause = "<script>for (const s of document.querySelectorAll('svg')) s.pauseAnimations(), s.setCurrentTime(3)</script>"
+    frames = "".join(
+        f'<iframe width="{width}" height="{height}" style="border: 0; float: left" '
+        f'srcdoc="{html.escape(f"<body style=margin:0;overflow:hidden>{page}{pause}")}"></iframe>' for page in pages)
+    Path("page.html").write_text(f'<!doctype html><meta charset="utf-8"><body style="margin: 0">{frames}')
+    Path("page.png").unlink(missing_ok=True)
+    subprocess.run(["chromium", "--headless", "--no-sandbox", "--disable-gpu", "--hide-scrollbars",
+                    "--user-data-dir=profile", f"--window-size={4 * width},{(len(pages) // 4 + 1) * height + 200}",
+                    "--screenshot=page.png", Path("page.html").resolve().as_uri()],
+                   capture_output=True, check=True, timeout=120)
+    return Path("page.png").read_bytes()
+
+
+def check_direction():
+    """A line looks as it does between Unicode's own marks for its direction, whichever way the page reads."""
+    ltr, rtl, end = "\u2066", "\u2067", "\u2069"
+    words = {"Anna": ltr, "Ёлка": ltr, "שלום": rtl, "ומשפחה": rtl, "عيد": rtl, "مبارك": rtl,
+             "2027": None, "٢٠٢٧": None, "(1)": None, "«": None, "!": None, "؟": None, "🎄": None}
+    rng = random.Random(1)
+    drawn, marked = [], []
+    for _ in range(24):
+        lines = [rng.sample(list(words), rng.randint(2, 4)) for _ in range(3)]
+        svg = run(lettered("\n".join(" ".join(line) for line in lines)))
+        marks = iter(next((words[word] for word in line if words[word]), ltr) for line in lines)
+        plain = re.sub(r' direction="\w+"', "", svg)
+        drawn.append(svg)
+        marked.append(re.sub(r">([^<]*)</text>", lambda found: f">{next(marks)}{found[1]}{end}</text>", plain))
+        assert in_librsvg(svg) == in_librsvg(marked[-1]), f"out of order in librsvg: {lines}"
+
+    pages = [f'<div dir="{way}">{svg}</div>' for way in ("ltr", "rtl") for svg in drawn]
+    assert in_chromium(pages, (400, 200)) == in_chromium(2 * marked, (400, 200)), "out of order in Chromium"
+
+
+check_direction()
