@@ -21,7 +21,7 @@
    or time. It never lifts a piece or holds one still, so every piece comes down or leaves the card.
    Rules 1 to 6 hold whatever `around` is.
 8. With `loop`, everything in the picture repeats together, after exactly that many seconds.
-9. A card without `loop` gives exactly the picture and the counts that it gave before that field.
+9. A card without `loop` gives exactly the fall and the counts that it gave before that field.
 
 ## Other rules
 - A card whose branch, ledge or ground reaches into the greeting's box is refused. Touching its edge

@@ -55,6 +55,11 @@ wide they took 680 MB, and made a file of 83 MB. 2,000 flakes on a card 10,000 s
 on a card 66 high took 55 s. So are hundreds of ledges above one another: 1,000 flakes took 5 to 20
 s on 500 of them, and minutes on 2,000.
 
+## The greeting's lettering
+
+Each line reads in the direction of its own first letter, or left to right if it has none, and is
+centered in the box. Digits, punctuation and emoji aren't letters. That goes for still viewers too.
+
 ## Choosing how long the loop lasts
 
 With `"loop": 45`, the film starts again after exactly 45 seconds, whatever the seed. Nothing is

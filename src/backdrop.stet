@@ -54,7 +54,7 @@ fn message(card: Card) -> Html {
   var drawn = List<Html>()
   for line in lettering.lay_out(card.message, card.greeting) {
     drawn.push("""
-      <text x="{line.x.to_fixed(2)}" y="{line.y.to_fixed(2)}" font-size="{line.size.to_fixed(2)}" textLength="{line.length.to_fixed(2)}" lengthAdjust="spacingAndGlyphs">{line.text}</text>
+      <text x="{line.x.to_fixed(2)}" y="{line.y.to_fixed(2)}" font-size="{line.size.to_fixed(2)}" textLength="{line.length.to_fixed(2)}" lengthAdjust="spacingAndGlyphs" direction="{line.direction.name}">{line.text}</text>
       """)
   }
 

@@ -5,9 +5,11 @@ import ./geometry { Box, pixel }
 // Chromium draws no font larger than this, and would squash the line.
 pub type FontSize = F64 where it <= 10_000.0
 
+pub type Direction = ltr | rtl
+
 // `x` is the line's middle and `y` its baseline. The viewer's font isn't known, so `length` is an
 // estimate that the viewer is told to stretch or squeeze the line to.
-pub data Line { text: Str, x: F64, y: F64, size: FontSize, length: F64 }
+pub data Line { text: Str, x: F64, y: F64, size: FontSize, length: F64, direction: Direction }
 
 const line_spacing = 1.25
 const filled_share = 0.92
@@ -25,13 +27,24 @@ pub fn lay_out(message: Str, box: Box) -> List<Line> {
   var lines = List<Line>()
   for index, text in texts {
     y = top + size * (F64(index) * line_spacing + 0.93)
-    lines.push(Line { text, x, y, size, length: size * width_in_ems(text) })
+    length = size * width_in_ems(text)
+    lines.push(Line { text, x, y, size, length, direction: direction_of(text) })
   }
 
   lines
 }
 
 fn in_pixels(tenths: Int) -> F64 { F64(tenths) / F64(pixel) }
+
+// A line reads as its first letter does. Unicode sets these ranges aside for right-to-left scripts.
+fn direction_of(text: Str) -> Direction {
+  first = text.chars.first_where(unicode.is_letter) else return :ltr
+  match Int(first) {
+    0x590..=0x8FF | 0xFB1D..=0xFDFF | 0xFE70..=0xFEFF => :rtl
+    0x10800..=0x10FFF | 0x1E800..=0x1EFFF => :rtl
+    else => :ltr
+  }
+}
 
 // A viewer draws a run of spaces as one, and an emoji of several characters as one.
 fn width_in_ems(text: Str) -> F64 {
