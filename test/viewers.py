@@ -91,4 +91,25 @@ def check_direction():
     assert in_chromium(pages, (400, 200)) == in_chromium(2 * marked, (400, 200)), "out of order in Chromium"
 
 
+def outside_the_box(card, tip=0):
+    """Returns the card with its box painted over, and the same without its greeting. The paint goes
+    past the box by `tip` times the font's size."""
+    svg, box = run(card), card["greeting"]
+    margin = tip * float(re.search(r'font-size="(.*?)"', svg)[1])
+    paint = (f'<rect x="{box["x"] - margin}" y="{box["y"] - margin}" '
+             f'width="{box["width"] + 2 * margin}" height="{box["height"] + 2 * margin}"/>')
+    painted = svg.replace("</text></g>", f"</text>{paint}</g>")
+    return painted, re.sub(r"<text .*?</text>", "", painted)
+
+
+def check_capitals():
+    cards = [lettered("С НОВЫМ ГОДОМ", 700, 140),
+             *map(lettered, ["С НОВЫМ ГОДОМ", "ΚΑΛΑ ΧΡΙΣΤΟΥΓΕΝΝΑ", "ØÆŒ ÉÈ…", "Happy holidays"])]
+    drawn, blank = zip(*map(outside_the_box, cards))
+    for card, svg, empty in zip(cards, drawn, blank):
+        assert in_librsvg(svg) == in_librsvg(empty), f"out of its box in librsvg: {card['greeting']}"
+    assert in_chromium(drawn, (800, 240)) == in_chromium(blank, (800, 240)), "out of its box in Chromium"
+
+
 check_direction()
+check_capitals()
