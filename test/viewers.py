@@ -13,8 +13,9 @@ import subprocess
 import sys
 from pathlib import Path
 
-if not (shutil.which("chromium") and ctypes.util.find_library("rsvg-2")):
-    Path(os.environ["SKIP_FILE"]).write_text("it needs Chromium and librsvg")
+if not (shutil.which("chromium") and ctypes.util.find_library("rsvg-2")
+        and "Liberation Serif" in subprocess.getoutput("fc-list")):
+    Path(os.environ["SKIP_FILE"]).write_text("it needs Chromium, librsvg and the font Liberation Serif")
     sys.exit()
 
 rsvg, cairo, gobject = (ctypes.CDLL(ctypes.util.find_library(name)) for name in ("rsvg-2", "cairo", "gobject-2.0"))
@@ -111,5 +112,18 @@ def check_capitals():
     assert in_chromium(drawn, (800, 240)) == in_chromium(blank, (800, 240)), "out of its box in Chromium"
 
 
+def check_alphabets():
+    """A line that's all one character fits, but for its tips, so any mixture of them does too."""
+    blocks = [(0x21, 0x17F), (0x386, 0x3CE), (0x400, 0x45F), (0x5D0, 0x5EA), (0x621, 0x64A), (0x2010, 0x2027)]
+    characters = [chr(code) for first, last in blocks for code in range(first, last + 1) if chr(code).isprintable()]
+    too_wide = []
+    for character in *characters, *"€™★♥❄☃🎄✨", "❤\uFE0F", "1\uFE0F\u20E3", "E\u0301":
+        svg, empty = outside_the_box(lettered(16 * character), tip=0.2)
+        if in_librsvg(svg) != in_librsvg(empty):
+            too_wide.append(character)
+    assert not too_wide, f"{len(too_wide)} run out of the box in librsvg: {''.join(too_wide)}"
+
+
 check_direction()
+check_alphabets()
 check_capitals()
