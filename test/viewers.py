@@ -56,6 +56,13 @@ def in_librsvg(svg):
     return pixels.raw
 
 
+def chromium(body, *options):
+    Path("page.html").write_text(f'<!doctype html><meta charset="utf-8"><body style="margin: 0">{body}')
+    return subprocess.run(["chromium", "--headless", "--no-sandbox", "--disable-gpu", "--hide-scrollbars",
+                           "--user-data-dir=profile", *options, Path("page.html").resolve().as_uri()],
+                          capture_output=True, text=True, check=True, timeout=120).stdout
+
+
 def in_chromium(pages, size):
     """Returns one picture of all the pages, each in a frame of this size, three seconds into its films."""
     width, height = size
@@ -63,13 +70,22 @@ def in_chromium(pages, size):
     frames = "".join(
         f'<iframe width="{width}" height="{height}" style="border: 0; float: left" '
         f'srcdoc="{html.escape(f"<body style=margin:0;overflow:hidden>{page}{pause}")}"></iframe>' for page in pages)
-    Path("page.html").write_text(f'<!doctype html><meta charset="utf-8"><body style="margin: 0">{frames}')
     Path("page.png").unlink(missing_ok=True)
-    subprocess.run(["chromium", "--headless", "--no-sandbox", "--disable-gpu", "--hide-scrollbars",
-                    "--user-data-dir=profile", f"--window-size={4 * width},{(len(pages) // 4 + 1) * height + 200}",
-                    "--screenshot=page.png", Path("page.html").resolve().as_uri()],
-                   capture_output=True, check=True, timeout=120)
+    chromium(frames, "--screenshot=page.png", f"--window-size={4 * width},{(len(pages) // 4 + 1) * height + 200}")
     return Path("page.png").read_bytes()
+
+
+def lines_in_chromium(svgs, page_direction):
+    """Returns each line's characters from left to right, less any marks of direction, and the x of its middle."""
+    measure = """<script>
+      document.body.textContent = JSON.stringify([...document.querySelectorAll('text')].map(line => {
+        const drawn = line.textContent.split('').map((c, i) => [c.charCodeAt(0), line.getExtentOfChar(i)])
+          .filter(([code]) => code < 0x2066 || code > 0x2069).sort((a, b) => a[1].x - b[1].x)
+        const first = drawn[0][1], last = drawn.at(-1)[1]
+        return [drawn.map(([code]) => code), Math.round((first.x + last.x + last.width) / 2)]
+      }))</script>"""
+    page = chromium(f'<div dir="{page_direction}">{"".join(svgs)}</div>{measure}', "--dump-dom")
+    return json.loads(re.search(r"\[.*\]", page)[0])
 
 
 def check_direction():
@@ -88,8 +104,10 @@ def check_direction():
         marked.append(re.sub(r">([^<]*)</text>", lambda found: f">{next(marks)}{found[1]}{end}</text>", plain))
         assert in_librsvg(svg) == in_librsvg(marked[-1]), f"out of order in librsvg: {lines}"
 
-    pages = [f'<div dir="{way}">{svg}</div>' for way in ("ltr", "rtl") for svg in drawn]
-    assert in_chromium(pages, (400, 200)) == in_chromium(2 * marked, (400, 200)), "out of order in Chromium"
+    wanted = [[order, 200] for order, _ in lines_in_chromium(marked, "ltr")]
+    assert len(wanted) == 3 * len(drawn)
+    for page_direction in "ltr", "rtl":
+        assert lines_in_chromium(drawn, page_direction) == wanted, "out of order or off center in Chromium"
 
 
 def outside_the_box(card, tip=0):
