@@ -60,6 +60,17 @@ s on 500 of them, and minutes on 2,000.
 Each line reads in the direction of its own first letter, or left to right if it has none, and is
 centered in the box. Digits, punctuation and emoji aren't letters. That goes for still viewers too.
 
+A viewer's font can't be known, so the lettering errs on the small side. It's sized to fit even if
+plain English is drawn a fifth wider than usual, and every other character is wider by half the
+font's size. Plain English is A to Z, a to z, digits, spaces and `. , ' !`. It fills about four
+fifths of the box's width, and other alphabets a little over half.
+
+So the limit is about a fifth wider than Times Italic for plain English. For other characters it's
+the font's size, or 1.18 times that for a capital, and 1.5 for an emoji or a Chinese character. A
+line that's wider on average, such as a row of `⟹`, can stick out of the box in a still viewer such
+as librsvg, though a browser squeezes it to fit. In any viewer, the tip of a letter may reach
+outside, as with "Jeff".
+
 ## Choosing how long the loop lasts
 
 With `"loop": 45`, the film starts again after exactly 45 seconds, whatever the seed. Nothing is

@@ -8,26 +8,27 @@ pub type FontSize = F64 where it <= 10_000.0
 pub type Direction = ltr | rtl
 
 // `x` is the line's middle and `y` its baseline. The viewer's font isn't known, so `length` is an
-// estimate that the viewer is told to stretch or squeeze the line to.
+// estimate that the viewer is told to stretch or squeeze the line to. Some take no notice, so
+// `size` leaves room for a line that's wider than that.
 pub data Line { text: Str, x: F64, y: F64, size: FontSize, length: F64, direction: Direction }
 
 const line_spacing = 1.25
-const filled_share = 0.92
+const share_of_height = 0.92
 
 pub fn lay_out(message: Str, box: Box) -> List<Line> {
   texts = message.lines().map(line => line.trim())
-  widest = texts.map(text => width_in_ems(text)).max() else return []
+  widest = texts.map(text => in_ems(text, greatest_width)).max() else return []
   if widest == 0.0 { return [] }
 
   height_in_ems = F64(texts.size) * line_spacing
   (width, height) = (in_pixels(box.right - box.left), in_pixels(box.bottom - box.top))
-  size = filled_share * min(width / widest, height / height_in_ems)
+  size = min(width / widest, share_of_height * height / height_in_ems)
   x = in_pixels(box.left) + width / 2.0
   top = in_pixels(box.top) + (height - size * height_in_ems) / 2.0
   var lines = List<Line>()
   for index, text in texts {
     y = top + size * (F64(index) * line_spacing + 0.93)
-    length = size * width_in_ems(text)
+    length = size * in_ems(text, usual_width)
     lines.push(Line { text, x, y, size, length, direction: direction_of(text) })
   }
 
@@ -47,20 +48,29 @@ fn direction_of(text: Str) -> Direction {
 }
 
 // A viewer draws a run of spaces as one, and an emoji of several characters as one.
-fn width_in_ems(text: Str) -> F64 {
+fn in_ems(text: Str, width_of: fn(Str) -> F64) -> F64 {
   drawn = text.words().list().join(" ")
-  var width = 0.0
-  for letter in unicode.graphemes(drawn) {
-    width += match letter[0] {
-      ' ' | 'i' | 'j' | 'l' | 'f' | 't' | 'I' | '.' | ',' | '\'' | '!' => 0.3
-      'm' | 'w' => 0.74
-      'M' | 'W' => 0.9
-      'A'..='Z' => 0.68
-      else => 0.5 * F64(unicode.display_width(letter))
-    }
-  }
+  unicode.graphemes(drawn).map(width_of).sum()
+}
 
-  width
+fn usual_width(letter: Str) -> F64 {
+  columns = unicode.display_width(letter)
+  match letter[0] {
+    ' ' | 'i' | 'j' | 'l' | 'f' | 't' | 'I' | '.' | ',' | '\'' | '!' => 0.3
+    'm' | 'w' => 0.74
+    'M' | 'W' => 0.9
+    _ if columns == 1 and letter.chars.any(unicode.is_upper) => 0.68
+    else => 0.5 * F64(columns)
+  }
+}
+
+const plain_english =
+  ascii_set_where(c => c is 'a'..='z' | 'A'..='Z' | '0'..='9' | ' ' | '.' | ',' | '\'' | '!')
+
+// The estimate is made for plain English, and is only a guess at anything else.
+fn greatest_width(letter: Str) -> F64 {
+  usual = usual_width(letter)
+  if letter.bytes.all(byte => plain_english.has(byte)) { 1.2 * usual } else { usual + 0.5 }
 }
 
 test "every line fits in the box" (message: Text, width: u16, height: u16) {
@@ -77,6 +87,17 @@ test "a blank message has no lines" {
 
 test "an emoji or a run of spaces takes the room that a viewer gives it" {
   family = "👨\u{200D}👩\u{200D}👧\u{200D}👦"
-  expect width_in_ems(each(family, "❤\u{FE0F}", "👋🏽")) == width_in_ems("🍂")
-  expect width_in_ems("Love,      Ann") == width_in_ems("Love, Ann")
+  emoji = each(family, "❤\u{FE0F}", "👋🏽")
+  expect in_ems(emoji, usual_width) == in_ems("🍂", usual_width)
+  expect in_ems("Love,      Ann", usual_width) == in_ems("Love, Ann", usual_width)
+}
+
+test "a capital is taken for one in any alphabet, so a browser doesn't squeeze it" {
+  expect usual_width(each("Н", "Λ", "Ø", "É")) == usual_width("H")
+}
+
+test "plain English is within a tenth of the size at which it would fill 92% of the box" {
+  [line] = lay_out("Happy holidays", Box { left: 0, top: 0, right: 3000, bottom: 1000 })
+    else panic("there's one line")
+  expect 0.9 * 41.95 <= line.size < 41.95
 }

@@ -272,7 +272,8 @@ def check_lettering(card, group, box):
         x, y, size, length = (10 * float(line.get(key)) for key in ("x", "y", "font-size", "textLength"))
         assert x == (left + right) / 2 and length <= right - left, "lettering is out of place"
         assert clear_from <= y - 0.9 * size and y + 0.3 * size <= bottom, "lettering is out of place"
-        clear_from, widest = y + 0.3 * size, max(widest, length)
+        spare = 0.5 * size * len(re.findall("[^A-Za-z0-9 .,'!]", line.text or ""))  # README.md allows this.
+        clear_from, widest = y + 0.3 * size, max(widest, length + spare)
     assert widest > 0.8 * (right - left) or len(group) * size > 0.7 * (bottom - top), "lettering is small"
 
 
