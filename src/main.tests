@@ -283,3 +283,49 @@ test "each line of the greeting reads in its own direction" with scenarios {
     expect values_of("direction", image) == ["rtl", "rtl", "ltr"]
   })
 }
+
+fn too_short(needed: Int) -> Text {
+  "seedfall: the loop is too short, and changes the fall: with this seed it needs to be {needed}\n"
+}
+
+fn brief_snow() -> Text { card_of(`"seconds": 3,`, `"flakes": 1000`) }
+
+test "a loop that spoils the fall gives a warning, though nothing is held back" with scenarios {
+  counts = """
+      second released  falling  resting     gone
+           0       33       33        0        0
+           1      367      362        1        4
+           2      700      597       11       92
+           3     1000      457       21      522
+           4     1000       54       21      925
+           5     1000        1       21      978
+           6     1000        0       21      979
+           7     1000        0       21      979
+           8     1000        0       21      979
+           9     1000        0       21      979
+          10     1000        0       21      979
+    1000 released, 0 held back, 3696 rejected
+    """
+  with_tool(() => {
+    expect run_command("- --counts", input: with_loop(brief_snow(), "10"))
+      == CommandResult { stdout: "{counts}\n", stderr: too_short(20) }
+  })
+}
+
+test "the warning gives the shortest loop for the seed in use" with scenarios {
+  // With seed 3, the last piece is down at exactly 19 seconds.
+  (seed, seconds, stderr) = each((2, 10, too_short(19)), (3, 19, too_short(20)), (3, 20, ""))
+  with_tool(() => {
+    expect run_command("- --seed {seed} -o out.svg", input: with_loop(brief_snow(), "{seconds}"))
+      == CommandResult { stderr }
+  })
+}
+
+test "a short loop and the pieces that it holds back each get a warning" with scenarios {
+  source = card_of(`"wind": {"breeze": 0, "gusts": 0}, "loop": 10,`, `"flakes": 1000`)
+  held_back = "held back 735 of the mix, for want of a clear path that ends in time for the loop"
+  with_tool(() => {
+    expect run_command("- -o still.svg", input: source)
+      == CommandResult { stderr: "{too_short(36)}seedfall: {held_back}\n" }
+  })
+}
