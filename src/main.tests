@@ -329,3 +329,26 @@ test "a short loop and the pieces that it holds back each get a warning" with sc
       == CommandResult { stderr: "{too_short(36)}seedfall: {held_back}\n" }
   })
 }
+
+type Brief = Int where 2 <= it <= 12
+
+test "a loop either leaves every path alone and isn't mentioned, or gets a warning" (
+  seed: Int,
+  seconds: Brief,
+) with scenarios {
+  with_tool(() => {
+    free = run_command("card --seed={seed}")
+    looped = run_command("- --seed={seed}", input: with_loop(small_card, "{seconds}"))
+    expect (free.exit_code, looped.exit_code) == (0, 0)
+
+    // With no loop, the film goes on for four seconds after the fall. A loop needs one.
+    length = values_of("dur", free.stdout)[0].trim_suffix("s").to_float() else panic("a number")
+    needed = (length - 3.0).ceil().to_int() else panic("the length is finite")
+    if seconds < needed {
+      expect looped.stderr.starts_with(too_short(needed))
+    } else {
+      expect values_of("values", looped.stdout) == values_of("values", free.stdout)
+      expect looped.stderr == free.stderr
+    }
+  })
+}
