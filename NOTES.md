@@ -1,10 +1,7 @@
 # Notes
 
 ## Open questions
-- What should happen when the fall doesn't fit in `loop`? The ticket doesn't say. Cutting the film
-  short would break rules 2 and 3, and refusing the card would let the seed decide whether it's
-  accepted. So for now a release that would end too late is tried again, or held back, as below.
-  Would you rather have such a card refused?
+None.
 
 ## Rules that must always hold
 1. Nothing ever covers any part of my greeting's box: not a falling piece, not a pile, and not a
@@ -22,6 +19,7 @@
    Rules 1 to 6 hold whatever `around` is.
 8. With `loop`, everything in the picture repeats together, after exactly that many seconds.
 9. A card without `loop` gives exactly the fall and the counts that it gave before that field.
+10. A loop never changes the fall without my being told.
 
 ## Other rules
 - A card whose branch, ledge or ground reaches into the greeting's box is refused. Touching its edge
@@ -73,6 +71,8 @@
   then. A piece is only shed if it has time to get right down to the ground, or out of the picture.
 - Pieces are due over the whole of `seconds`, even if `loop` is shorter. Those that are due too late
   are held back. No card is refused because its `loop` is too short for its fall.
+- Each warning has a line of its own, after the output is written. If that can't be written, there's
+  only the error.
 - A `loop` of `null` is refused, as a `seconds` of `null` is.
 - Spaces at the ends of the greeting's lines are left out, and a run of them is drawn as one.
 - A count over 100,000 is refused by its own limit, before the card's size is looked at. So that

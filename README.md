@@ -16,6 +16,9 @@ path or by an avalanche that it starts, is replaced by another.
 The SVG has no script, and repeats. A viewer that can't animate shows the finished piles. The exit
 code is 2 for a mistake in the command or the card, and 3 if the output couldn't be written.
 
+Warnings go to standard error, with or without `--counts`, and the command still succeeds. You get
+every one that applies: for a loop that's too short, and for pieces that were held back.
+
 ## Describing a card
 
 A card is a JSON file, or `-` for standard input. Lengths are in pixels, from the top left.
@@ -78,9 +81,10 @@ sped up or slowed down. The last picture is held to fill the time, and the piece
 second. `--counts` has a row for each second from 0 to 45.
 
 If the fall is over before that final second, the pieces move just as they do without `loop`. If it
-isn't, a release that would end too late is replaced by a quicker one, or else held back, with a
-warning. So the last pieces tend to land high up, keep to the card's sides or blow away, and any
-that are due in the final second or later are held back.
+isn't, a warning gives the shortest `loop` that the fall does fit, for the seed in use. The card is
+still made, but a release that would end too late is replaced by a quicker one, or else held back.
+So pieces tend to land high up, keep to the card's sides or blow away, and any that are due in the
+final second or later are held back.
 
 For a full fall, allow about 20 seconds more than `seconds` on a card 560 high, and more on a taller
 one. The winter card, whose `seconds` is 26, holds nothing back in a loop of 40 on seeds 1 to 10.

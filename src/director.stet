@@ -16,8 +16,9 @@ pub const max_tries = 200
 
 pub data Outcome {
   film: Film,
-  rejected: Int,          // releases that were tried and struck out
-  held_back: List<Size>,  // the numbers of the pieces that were never released
+  rejected: Int,             // releases that were tried and struck out
+  held_back: List<Size>,     // the numbers of the pieces that were never released
+  needed_loop: Int? = none,  // the shortest loop that the fall fits, if the card's own is shorter
 }
 
 // One piece of the mix, and when it's due.
@@ -102,7 +103,12 @@ pub fn direct(card: Card) -> Outcome {
   var outcome = play(card, none)
   seconds = card.loop_seconds else return outcome
   length = seconds * frames_per_second
-  if not outcome.film.is_down_by(length - fade) { outcome = play(card, length - fade) }
+  if not outcome.film.is_down_by(length - fade) {
+    needed = outcome.film.shortest_loop()
+    outcome = play(card, length - fade)
+    outcome.needed_loop = needed
+  }
+
   outcome.film.set_length(length)
   outcome
 }

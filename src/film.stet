@@ -35,6 +35,12 @@ pub fn Film.is_down_by(self, frame: Int) -> Bool {
   @pieces.all(piece => piece.latest().frame <= frame)
 }
 
+// The fewest whole seconds that leave room for the fall, and then the fade.
+pub fn Film.shortest_loop(self) -> Int {
+  last_down = @pieces.map(piece => piece.latest().frame).max() else 0
+  (last_down + fade).ceil_div(frames_per_second)
+}
+
 // Holds the last picture for a longer or a shorter time. No piece's path changes.
 pub fn Film.set_length(edit self, length: Frame) {
   proved require @is_down_by(length - fade)

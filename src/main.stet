@@ -77,9 +77,9 @@ fn read_card(options: Options) -> Card {
   card.parse(source) catch e { fail Failure.bad_input("{options.card.text()}: {e.message}") }
 }
 
-// Returns the output, and a warning if pieces were held back. It can't reach a clock, the system's
-// random numbers or anything else outside, so the same card always gives the same output.
-fn make(wanted: Card, is_counts: Bool) -> (Text, Text?) uses markup.any_html {
+// Returns the output, and any warnings. It can't reach a clock, the system's random numbers or
+// anything else outside, so the same card always gives the same output.
+fn make(wanted: Card, is_counts: Bool) -> (Text, List<Text>) uses markup.any_html {
   outcome = director.direct(wanted)
   output = if is_counts {
     report.counts(outcome)
@@ -87,18 +87,18 @@ fn make(wanted: Card, is_counts: Bool) -> (Text, Text?) uses markup.any_html {
     backdrop.document(wanted, animation.animate(outcome.film))
   }
 
-  (output, report.warning(outcome))
+  (output, report.warnings(outcome))
 }
 
 fn run(options: Options) {
   var wanted = read_card(options)
   if options.seed is some(seed) { wanted.seed = seed }
-  (output, warning) = make(wanted, options.counts)
+  (output, warnings) = make(wanted, options.counts)
   io.save_or_print(options.out?.path(), add => add(output)) catch e {
     fail Failure.write_failed("{e}")
   }
 
-  if warning is some(message) { Log.line("seedfall: {system.unquoted_line(message)}") }
+  for message in warnings { Log.line("seedfall: {system.unquoted_line(message)}") }
 }
 
 // Prints the message on standard error, with any control characters escaped, and returns the code.

@@ -258,7 +258,7 @@ test "the warning names the loop only if that was too short for the fall" with s
     held_back = 9 - short.stdout.count("<use ")
     reason = "for want of a clear path that ends in time for the loop"
     expect short.exit_code == 0 and short.stdout.contains(`dur="2s"`)
-    expect short.stderr == "seedfall: held back {held_back} of the mix, {reason}\n"
+    expect short.stderr == "{too_short(7)}seedfall: held back {held_back} of the mix, {reason}\n"
   })
 }
 

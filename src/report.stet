@@ -1,4 +1,4 @@
-// The table that --counts prints, and the warning of pieces that were held back.
+// The table that --counts prints, and the warnings.
 import ./director { Outcome }
 import ./film { Census }
 import ./piece { frames_per_second }
@@ -16,8 +16,18 @@ pub fn counts(outcome: Outcome) -> Text {
   text
 }
 
-pub fn warning(outcome: Outcome) -> Text? {
-  if outcome.held_back.is_empty() { return none }
-  timely = if outcome.film.stage.deadline is none { "" } else { " that ends in time for the loop" }
-  "held back {outcome.held_back.size} of the mix, for want of a clear path{timely}"
+pub fn warnings(outcome: Outcome) -> List<Text> {
+  var found = List<Text>()
+  if outcome.needed_loop is some(needed) {
+    found.push(
+      "the loop is too short, and changes the fall: with this seed it needs to be {needed}"
+    )
+  }
+
+  if not outcome.held_back.is_empty() {
+    timely = if outcome.needed_loop is none { "" } else { " that ends in time for the loop" }
+    found.push("held back {outcome.held_back.size} of the mix, for want of a clear path{timely}")
+  }
+
+  found
 }
