@@ -352,3 +352,28 @@ test "a loop either leaves every path alone and isn't mentioned, or gets a warni
     }
   })
 }
+
+fn bare(index: Int) -> Text {
+  top = "a top that's 7 pixels wide and no steeper than 4 in 5 (just under 39 degrees)"
+  place = "inside the card, above the ground and clear of the greeting's box"
+  "seedfall: ledges[{index}] has nowhere for a piece to rest: it needs {top}, {place}\n"
+}
+
+fn snow_on(ledges: Str) -> Text { card_of("\"ledges\": [{ledges}],", `"flakes": 1000`) }
+
+test "a roof that's too steep to catch anything gets a warning" with scenarios {
+  (peak, stderr) = each((320, bare(1)), (342, ""))
+  shelf = "[[560, 400], [760, 400], [760, 420], [560, 420]]"
+  source = snow_on("{shelf}, [[40, 420], [140, {peak}], [240, 420]]")
+  with_tool(() => {
+    expect run_command("- -o roof.svg", input: source) == CommandResult { stderr }
+  })
+}
+
+test "so does a shelf whose top is a fine zigzag" with scenarios {
+  top = List.filled_by(201, i => "[{40 + i}, {400 + i % 2}]").join(", ")
+  with_tool(() => {
+    expect run_command("- -o zigzag.svg", input: snow_on("[{top}, [240, 420], [40, 420]]"))
+      == CommandResult { stderr: bare(0) }
+  })
+}
