@@ -29,11 +29,15 @@ STEEPEST, DEEPEST_ON_BRANCH, LARGEST_STEP = 66, 116, 60
 Rest = namedtuple("Rest", "start end column underside upper_side may_be_in_front")
 
 
-def run(card, *options):
+def finish(card, *options):
     done = subprocess.run([os.environ["PROGRAM"], "-", *options], input=json.dumps(card),
                           capture_output=True, text=True)
     assert done.returncode == 0, done.stderr
-    return done.stdout
+    return done
+
+
+def run(card, *options):
+    return finish(card, *options).stdout
 
 
 def numbers(text):
@@ -531,6 +535,41 @@ def low_card(rng):
     }
 
 
+def doubtful_ledge(rng):
+    """A slab that may be too narrow, steep or thin, or too near the card's edge, the ground or the box."""
+    width, thickness = rng.choice([2, 5, 7, 12]), rng.choice([0, 1, 2.8, 2.9, 6])
+    rise = width * rng.choice([0, 0, 0, 0.8, -0.8, 0.9, -2])
+    x, y = rng.choice([(rng.randint(-12, 2), 50), (rng.randint(110, 122), 50), (rng.randint(0, 25), 70),
+                       (20, rng.choice([-1, 0, 1.1, 1.2, 3])), (20, rng.choice([109, 110, 111])),
+                       (rng.randint(42, 66), 40 - thickness - max(rise, 0)), (rng.randint(42, 66), 60 - min(rise, 0))])
+    return [[x, y], [x + width, y + rise], [x + width, y + rise + thickness], [x, y + thickness]]
+
+
+def check_bare_ledges():
+    """A ledge gets a warning just if nothing rests on it when it's alone in a heavy fall. Neither the mix
+    nor other scenery changes that, and a branch never gets one."""
+    card = {"width": 120, "height": 120, "ground": 10, "branches": [], "mix": {"seeds": 200, "flakes": 300},
+            "greeting": {"text": "Joy", "x": 45, "y": 40, "width": 30, "height": 20}}
+
+    def catches(ledge):
+        alone = {**card, "ledges": [ledge]}
+        floors = [floors_at(alone, middle(column)) for column in range(1200 // COLUMN)]
+        _, *groups = ET.fromstring(run(alone)).find(".//*[@id='pieces']")
+        pieces = (Piece(group, defaultdict(int)) for group in groups)
+        return any(floors[min(int(a[0] // COLUMN), len(floors) - 1)].get(a[1] + piece.half_thickness) == "ledges"
+                   for piece in pieces for _, _, a, b in piece.steps if a == b and 0 <= a[0] <= 1200 and a[1] >= 0)
+
+    ledges = [doubtful_ledge(random.Random(seed)) for seed in range(100)]
+    bare = [index for index, ledge in enumerate(ledges) if not catches(ledge)]
+    assert 20 < len(bare) < 80
+    cover = [[-20, -20], [40, -20], [40, 130], [-20, 130]]
+    for options in [], ["--counts"]:
+        warnings = finish({**card, "mix": {}, "ledges": [*ledges, cover], "branches": ledges}, *options).stderr
+        named = [int(index) for index in re.findall(r"ledges\[(\d+)\]", warnings)]
+        assert named == [*bare, len(ledges)], f"wrong about {len(set(named) ^ {*bare, len(ledges)})} bare ledges"
+        assert len(warnings.splitlines()) == len(named)
+
+
 def shelf_card(depth):
     top = 240 - depth
     return {
@@ -635,12 +674,14 @@ def check_every_character():
 
 check_the_audit()
 check_every_character()
+check_bare_ledges()
 examples = sorted((Path(__file__).parent.parent / "cards").glob("*.json"))
 assert examples
 for example in examples:
     card = json.loads(example.read_text())
     assert audit(card, run(card)) > 0, f"nothing in {example.name} is shed"
     assert " 0 held back" in run(card, "--counts"), f"{example.name} holds pieces back"
+    assert not finish(card).stderr, f"{example.name} gets a warning"
 
 for card in FALLEN_BRANCH, shelf_card(24), shelf_card(0):
     audit(card, run(card))
