@@ -17,7 +17,8 @@ The SVG has no script, and repeats. A viewer that can't animate shows the finish
 code is 2 for a mistake in the command or the card, and 3 if the output couldn't be written.
 
 Warnings go to standard error, with or without `--counts`, and the command still succeeds. You get
-every one that applies: for a loop that's too short, and for pieces that were held back.
+every one that applies: for each ledge that can catch nothing, for a loop that's too short, and for
+pieces that were held back.
 
 ## Describing a card
 
@@ -38,7 +39,7 @@ A card is a JSON file, or `-` for standard input. Lengths are in pixels, from th
 | `greeting` | The `text`, and the protected box that it's fitted into | required |
 | `mix` | How many `seeds`, `leaves` and `flakes`, up to 100,000 of each, and see below | required |
 | `width`, `height` | The card's size, up to 10,000 | 800, 560 |
-| `ledges` | Closed outlines, each a list of `[x, y]`. Their tops catch whatever falls on them | none |
+| `ledges` | Closed outlines, each a list of `[x, y]`. Their tops catch what falls on them, within the limits below | none |
 | `branches` | The same, but they catch only some of it, and hold shallower piles | none |
 | `ground` | The depth of the ground along the bottom | 24 |
 | `wind` | `breeze`, which blows left if it's negative, `gusts` and `around`, up to 1,000 pixels a second | 8, 70, 0 |
@@ -46,6 +47,19 @@ A card is a JSON file, or `-` for standard input. Lengths are in pixels, from th
 | `loop` | The film's whole length, a whole number of seconds from 2 to 7,200, and see below | the fall's, and 4 more |
 | `seed` | Chooses the gusts and the releases | 1 |
 | `theme` | `dusk`, `night` or `dawn` | `dusk` |
+
+To catch anything, a ledge's top has to be:
+- No steeper than 4 in 5, which is just under 39°. That's judged edge by edge, however short the
+  edge, so a 45° roof stays bare, and so does a level shelf with a 1-pixel zigzag on top.
+- At least 7 pixels wide, or 10 at the card's right edge, and a tenth of a pixel thick. A smaller
+  top may be missed.
+- Inside the card, at least 1.2 pixels below its upper edge, and above the ground.
+- Clear enough of the greeting's box for a piece to lie there. The smallest flake reaches 5.5 pixels
+  above a top and 2.9 below it, and other pieces need more.
+
+A warning names each ledge, such as `ledges[1]`, that would have nowhere for any kind of piece to
+rest even if it were the card's only outline. The mix makes no difference. There's none for a ledge
+that's merely hidden or sheltered, or for a branch.
 
 A card is refused if the pieces in its mix, all kinds together, times its height in pixels, come to
 more than 20,000,000. So a card 560 high can have 35,714 pieces, and one 10,000 high can have 2,000.

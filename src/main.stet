@@ -87,7 +87,7 @@ fn make(wanted: Card, is_counts: Bool) -> (Text, List<Text>) uses markup.any_htm
     backdrop.document(wanted, animation.animate(outcome.film))
   }
 
-  (output, report.warnings(outcome))
+  (output, report.warnings(wanted, outcome))
 }
 
 fn run(options: Options) {

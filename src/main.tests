@@ -354,7 +354,8 @@ test "a loop either leaves every path alone and isn't mentioned, or gets a warni
 }
 
 fn bare(index: Int) -> Text {
-  top = "a top that's 7 pixels wide and no steeper than 4 in 5 (just under 39 degrees)"
+  top =
+    "a solid top that's at least 7 pixels wide and no steeper than 4 in 5 (just under 39 degrees)"
   place = "inside the card, above the ground and clear of the greeting's box"
   "seedfall: ledges[{index}] has nowhere for a piece to rest: it needs {top}, {place}\n"
 }
@@ -375,5 +376,15 @@ test "so does a shelf whose top is a fine zigzag" with scenarios {
   with_tool(() => {
     expect run_command("- -o zigzag.svg", input: snow_on("[{top}, [240, 420], [40, 420]]"))
       == CommandResult { stderr: bare(0) }
+  })
+}
+
+test "every warning that applies is given" with scenarios {
+  steep = "[[210, 120], [240, 90], [270, 120]]"
+  source = with_loop(small_card.replace("[10, 130]]", "[10, 130]], {steep}, {steep}"), "2")
+  with_tool(() => {
+    run = run_command(each("-", "- --counts"), input: source)
+    expect run.exit_code == 0 and run.stderr.lines().size == 4
+    expect run.stderr.starts_with("{bare(1)}{bare(2)}{too_short(7)}seedfall: held back ")
   })
 }

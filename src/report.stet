@@ -1,7 +1,9 @@
 // The table that --counts prints, and the warnings.
+import ./card { Card }
 import ./director { Outcome }
 import ./film { Census }
 import ./piece { frames_per_second }
+import ./terrain
 
 pub fn counts(outcome: Outcome) -> Text {
   var text = "  second released  falling  resting     gone\n"
@@ -16,8 +18,18 @@ pub fn counts(outcome: Outcome) -> Text {
   text
 }
 
-pub fn warnings(outcome: Outcome) -> List<Text> {
+const good_top =
+  "a solid top that's at least 7 pixels wide and no steeper than 4 in 5 (just under 39 degrees), "
+    + "inside the card, above the ground and clear of the greeting's box"
+
+pub fn warnings(card: Card, outcome: Outcome) -> List<Text> {
   var found = List<Text>()
+  for index, ledge in card.ledges {
+    if not terrain.can_catch(card, ledge) {
+      found.push("ledges[{index}] has nowhere for a piece to rest: it needs {good_top}")
+    }
+  }
+
   if outcome.needed_loop is some(needed) {
     found.push(
       "the loop is too short, and changes the fall: with this seed it needs to be {needed}"

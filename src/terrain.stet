@@ -3,8 +3,9 @@
 // stage set: pieces pass in front of trunks, posts and undersides.
 import ./card { Card }
 import ./geometry {
-  Coordinate, Edge, Outline, crossings, edges, is_solid_under, passes_through, pixel,
+  Coordinate, Edge, Outline, Point, crossings, edges, is_solid_under, passes_through, pixel,
 }
+import ./piece { Kind }
 
 pub const column_width = 7 * pixel
 
@@ -48,8 +49,28 @@ pub fn perches(card: Card) -> List<List<Perch>> {
     }
   }
 
-  List.filled_by(max(card.width / column_width, 1), column => {
-    perches_at(card, column * column_width + column_width / 2)
+  middles(card).map(x => perches_at(card, x))
+}
+
+fn middles(card: Card) -> List<Coordinate> {
+  columns = max(card.width / column_width, 1)
+  List.filled_by(columns, column => column * column_width + column_width / 2)
+}
+
+// Whether a piece of some kind could rest on a ledge, if that were the card's only outline.
+pub fn can_catch(card: Card, ledge: Outline) -> Bool {
+  alone = Card { ..card, ledges: [ledge], branches: [] }
+  middles(card).any(x => perches_at(alone, x).any(perch => {
+    perch.surface is :ledge and Kind.all.any(kind => has_room(card, perch, kind))
+  }))
+}
+
+// Whether the smallest piece of a kind can lie on a perch, with its middle in the picture, and keep
+// clear of the greeting. If it can at all, it can at one end of its leeway.
+fn has_room(card: Card, perch: Perch, kind: Kind) -> Bool {
+  y = perch.floor - kind.half_thickness
+  y >= 0 and [perch.x - kind.leeway, min(perch.x + kind.leeway, card.width)].any(x => {
+    card.greeting.lets_pass(Point { x, y }, Point { x, y }, kind.smallest)
   })
 }
 

@@ -62,3 +62,28 @@ test "a top may slope by 4 in 5, either way, and no more" {
   expect floors(`"ledges": [[[0, 50], [50, 90.1], [0, 99]]]`) == [(180, :ground)]
   expect floors(`"ledges": [[[0, 90.1], [50, 50], [50, 99]]]`) == [(180, :ground)]
 }
+
+// The greeting's box is from (45, 40) to (75, 60), and the ground is at y = 110.
+fn catches(left: F64, right: F64, top: F64, bottom: F64) -> Bool {
+  ledge = "[[{left}, {top}], [{right}, {top}], [{right}, {bottom}], [{left}, {bottom}]]"
+  scene = card.parse("""
+    \{"width": 120, "height": 120, "ground": 10, "mix": \{\}, "ledges": [{ledge}],
+     "greeting": \{"text": "", "x": 45, "y": 40, "width": 30, "height": 20\}\}
+    """)
+  can_catch(scene, scene.ledges[0])
+}
+
+test "a ledge can catch right up to the card's top, the ground and the greeting's box" {
+  expect catches(0.0, 30.0, 1.2, 9.0) and not catches(0.0, 30.0, 1.1, 9.0)
+  expect catches(0.0, 30.0, 109.9, 115.0) and not catches(0.0, 30.0, 110.0, 115.0)
+  expect catches(50.0, 70.0, 37.1, 40.0) and not catches(50.0, 70.0, 37.2, 40.0)
+  expect catches(50.0, 70.0, 65.5, 70.0) and not catches(50.0, 70.0, 65.4, 70.0)
+
+  // Beside the box, a flake can lie at the far side of its column, whose middle is at 38.5 or 45.5.
+  expect catches(38.0, 45.0, 50.0, 55.0) and not catches(39.0, 46.0, 60.0, 65.0)
+}
+
+test "a level top that's 7 pixels wide can catch, wherever it is across the card" {
+  left = F64(each(0..=1130)) / 10.0
+  expect catches(left, left + 7.0, 90.0, 90.1)
+}
