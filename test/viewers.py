@@ -142,6 +142,28 @@ def check_alphabets():
     assert not too_wide, f"{len(too_wide)} run out of the box in librsvg: {''.join(too_wide)}"
 
 
+def check_slideshow(cards):
+    """With all the cards in one page, each looks as it does alone, whether the others are hidden or behind it."""
+    svgs = [run(card) for card in cards]
+
+    def page(shown, others):
+        return "".join(f'<div style="position: absolute; {"z-index: 1" if index == shown else others}">{svg}</div>'
+                       for index, svg in enumerate(svgs) if index == shown or others)
+
+    def picture(others):
+        return in_chromium([page(shown, others) for shown in range(len(svgs))], size_of(svgs[0]))
+
+    alone = picture(None)
+    for others in "z-index: 0", "display: none", "visibility: hidden":
+        assert picture(others) == alone, f"looks different among cards with {others}"
+
+
+NIGHT = {"theme": "night", "mix": {},
+         "greeting": {"text": "С НОВЫМ ГОДОМ", "x": 50, "y": 150, "width": 700, "height": 140}}
+DAWN = {"theme": "dawn", "mix": {"leaves": 100},
+        "greeting": {"text": "Happy holidays", "x": 250, "y": 150, "width": 300, "height": 100}}
+
 check_direction()
 check_alphabets()
 check_capitals()
+check_slideshow([NIGHT, DAWN])
