@@ -158,6 +158,16 @@ def check_slideshow(cards):
         assert picture(others) == alone, f"looks different among cards with {others}"
 
 
+def near_twins():
+    """A card, and others that each differ from it in one field. The last two have nothing but seeds to differ in."""
+    card = {**lettered("Joy", 100, 50), "seconds": 3, "mix": {"seeds": 5, "leaves": 10, "flakes": 20}}
+    slab = [[[0, 110], [60, 110], [60, 120]]]
+    changes = [{}, {"seed": 2}, {"theme": "dusk"}, {"theme": "dawn"}, {"seconds": 4}, {"loop": 30}, {"ground": 10},
+               {"wind": {"breeze": -20}}, {"ledges": slab}, {"branches": slab},
+               {"greeting": {**card["greeting"], "text": "Peace"}}, {"mix": {}}, {"mix": {}, "seed": 2}]
+    return [{**card, **change} for change in changes]
+
+
 NIGHT = {"theme": "night", "mix": {},
          "greeting": {"text": "С НОВЫМ ГОДОМ", "x": 50, "y": 150, "width": 700, "height": 140}}
 DAWN = {"theme": "dawn", "mix": {"leaves": 100},
@@ -167,3 +177,4 @@ check_direction()
 check_alphabets()
 check_capitals()
 check_slideshow([NIGHT, DAWN])
+check_slideshow(near_twins())
