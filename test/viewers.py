@@ -57,9 +57,11 @@ def in_librsvg(svg):
 
 
 def chromium(body, *options):
+    """It's told to repaint whole tiles, or else the edges of a shape can differ from run to run."""
     Path("page.html").write_text(f'<!doctype html><meta charset="utf-8"><body style="margin: 0">{body}')
     return subprocess.run(["chromium", "--headless", "--no-sandbox", "--disable-gpu", "--hide-scrollbars",
-                           "--user-data-dir=profile", *options, Path("page.html").resolve().as_uri()],
+                           "--disable-partial-raster", "--user-data-dir=profile", *options,
+                           Path("page.html").resolve().as_uri()],
                           capture_output=True, text=True, check=True, timeout=120).stdout
 
 
