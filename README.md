@@ -20,6 +20,10 @@ Warnings go to standard error, with or without `--counts`, and the command still
 every one that applies: for each ledge that can catch nothing, for a loop that's too short, and for
 pieces that were held back.
 
+Different cards can be pasted into one web page, and each looks as it does alone, whichever are
+hidden. The very same picture can't be pasted twice, since the second copy has no sky while the
+first is hidden. Make the second with another `--seed`, or show the file with `<img>`.
+
 ## Describing a card
 
 A card is a JSON file, or `-` for standard input. Lengths are in pixels, from the top left.

@@ -1,5 +1,6 @@
 // Draws what doesn't move: the sky, the scenery and the greeting.
 import markup
+import xxh
 import ./card { Card, Theme }
 import ./geometry { Outline, pixel }
 import ./lettering
@@ -18,6 +19,15 @@ fn palette(theme: Theme) -> Palette {
 
 // Returns a whole SVG document, with `pieces` in front of the scenery.
 pub fn document(card: Card, pieces: Html) -> Text {
+  // Cards that are pasted into one web page share their ids, and a gradient in a hidden card paints
+  // nothing. So each sky is named after its seed and everything else in its picture.
+  var hash = xxh.Xxh64.new(u64.wrap(card.seed))
+  hash.add(draw(card, "", sky: ""))
+  hash.add(pieces.text())
+  draw(card, pieces, sky: "sky-{hash.digest().hex(16)}")
+}
+
+fn draw(card: Card, pieces: Html, sky: Str) -> Text {
   colors = palette(card.theme)
   (width, height) = (card.width, card.height)
 
@@ -25,9 +35,9 @@ pub fn document(card: Card, pieces: Html) -> Text {
   image: Html = """
     <svg xmlns="http://www.w3.org/2000/svg" width="{width / pixel}" height="{height / pixel}" viewBox="0 0 {width} {height}" role="img">
     <title>{card.message}</title>
-    <linearGradient id="sky" x2="0" y2="1"><stop stop-color="{colors.zenith}"/><stop offset="1" stop-color="{colors.horizon}"/></linearGradient>
+    <linearGradient id="{sky}" x2="0" y2="1"><stop stop-color="{colors.zenith}"/><stop offset="1" stop-color="{colors.horizon}"/></linearGradient>
     <svg width="{width}" height="{height}">
-    <rect width="{width}" height="{height}" fill="url(#sky)"/>
+    <rect width="{width}" height="{height}" fill="url(#{sky})"/>
     <g id="branches" fill="{colors.branch}">{polygons(card.branches)}</g>
     <g id="ledges" fill="{colors.ledge}">{polygons(card.ledges)}</g>
     <rect id="ground" y="{card.ground}" width="{width}" height="{height - card.ground}" fill="{colors.ground}"/>

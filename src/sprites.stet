@@ -5,6 +5,8 @@ import ./piece { Kind, Look }
 
 pub const drawn_radius = 100
 
+// Cards in one web page all use the first one's, even if it's hidden. So these have to be the same
+// in every card, and can't hold a gradient.
 pub fn definitions() -> Html {
   """
     <defs>
