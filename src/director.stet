@@ -64,6 +64,11 @@ spec fn Director.copies(self, number: Int) -> Int {
     + @held_back.count(held => held == number)
 }
 
+// Whether the fall is over by the time that the fade starts, in a loop of this many seconds.
+spec fn fits(film: Film, seconds: Int) -> Bool {
+  every piece in film.pieces { piece.latest().frame <= 10 * (seconds - 1) }
+}
+
 // A deadline can change a fall that would have met it anyway, since a shed piece needs time to get
 // right down wherever it then lands. So there's only a deadline if the fall doesn't fit without.
 pub fn direct(card: Card) -> Outcome {
@@ -96,8 +101,24 @@ pub fn direct(card: Card) -> Outcome {
   // If the fall is over with a second of the loop to spare, every piece moves as it does with none.
   claim if card.loop_seconds is some(given)
       and play(card, none) returns free
-      and every piece in free.film.pieces { piece.latest().frame <= 10 * (given - 1) } {
+      and fits(free.film, given) {
     result.film.pieces == free.film.pieces
+  }
+
+  // A loop never changes any path without being found too short.
+  claim if result.needed_loop is none and play(card, none) returns free {
+    result.film.pieces == free.film.pieces
+  }
+
+  // It's found too short just if the fall doesn't fit, and the one that's needed is the shortest.
+  claim if play(card, none) returns free {
+    if card.loop_seconds is some(given) and not fits(free.film, given) {
+      result.needed_loop is some(needed)
+        and fits(free.film, needed)
+        and not fits(free.film, needed - 1)
+    } else {
+      result.needed_loop is none
+    }
   }
 
   var outcome = play(card, none)

@@ -22,7 +22,13 @@ const good_top =
   "a solid top that's at least 7 pixels wide and no steeper than 4 in 5 (just under 39 degrees), "
     + "inside the card, above the ground and clear of the greeting's box"
 
+fn too_short(needed: Int) -> Text {
+  "the loop is too short, and changes the fall: with this seed it needs to be {needed}"
+}
+
 pub fn warnings(card: Card, outcome: Outcome) -> List<Text> {
+  claim if outcome.needed_loop is some(needed) { result.has(too_short(needed)) }
+
   var found = List<Text>()
   for index, ledge in card.ledges {
     if not terrain.can_catch(card, ledge) {
@@ -30,12 +36,7 @@ pub fn warnings(card: Card, outcome: Outcome) -> List<Text> {
     }
   }
 
-  if outcome.needed_loop is some(needed) {
-    found.push(
-      "the loop is too short, and changes the fall: with this seed it needs to be {needed}"
-    )
-  }
-
+  if outcome.needed_loop is some(needed) { found.push(too_short(needed)) }
   if not outcome.held_back.is_empty() {
     timely = if outcome.needed_loop is none { "" } else { " that ends in time for the loop" }
     found.push("held back {outcome.held_back.size} of the mix, for want of a clear path{timely}")
