@@ -52,7 +52,7 @@ A card is a JSON file, or `-` for standard input. Lengths are in pixels, from th
 | `seed` | Chooses the gusts and the releases | 1 |
 | `theme` | `dusk`, `night` or `dawn` | `dusk` |
 
-To catch anything, a ledge's top has to be:
+To be sure of catching pieces, a ledge's top has to be:
 - No steeper than 4 in 5, which is just under 39°. That's judged edge by edge, however short the
   edge, so a 45° roof stays bare, and so does a level shelf with a 1-pixel zigzag on top.
 - At least 7 pixels wide, or 10 at the card's right edge, and a tenth of a pixel thick. A smaller
@@ -140,8 +140,8 @@ only tested:
 - **Reading.** The box, the ground, the wind and `loop` are proved to be those in the card's JSON.
   The card's size, its mix and its outlines aren't.
 - **Writing.** The proofs are about the numbers that say where each piece is, and when. They don't
-  cover turning those into the SVG, its still picture or the `--counts` table, or drawing the
-  scenery and the lettering.
+  cover turning those into the SVG, its still picture or the `--counts` table, drawing the scenery
+  and the lettering, or printing the warnings.
 - **Holding back.** A film that held every piece back would break none of the rules on how pieces
   move and rest. Tests show that they're released, land, slide and spill when they can.
 
@@ -151,8 +151,8 @@ only tested:
 - The SVG is given fewer points for a straight run, but the path and its timing are the same.
 - A card is refused if its ground reaches into the box, or if a ledge or a branch is found to.
 
-Only tested: finding such a ledge or branch, and that each drawing fits in its disc. The lettering
-is fitted to the box by an estimate of its size, so the tip of a letter can reach outside.
+Only tested: finding such a ledge or branch, and that each drawing fits in its disc. So are the
+lettering's direction and its fit, which goes by an estimate of its size.
 
 **The ground.** Proved: no piece's middle is ever below the ground's surface, which is never below
 the card's bottom edge. So none sinks or leaves by the bottom.
@@ -182,6 +182,7 @@ Only tested: that there are as many seeds, leaves and flakes as the mix asks for
 Only tested:
 - No top is overlooked, and none that's hidden by another shape is used.
 - A ledge stops each new piece that comes down on it.
+- A ledge gets a warning just if it has nowhere for a piece to rest.
 - A shed piece is caught by a lower pile if one can take it, and otherwise is drawn in front.
 - In the last picture, each drawing touches what it lies on.
 
@@ -208,10 +209,12 @@ piece in flight keeps going down, and that a seed's gusts stay the same.
 - The film's length is `loop`, whatever the seed.
 - No piece moves in the film's last second.
 - If the fall is over by then anyway, fitting it to the loop changes no piece's path.
+- Otherwise there's a warning, which gives the shortest loop that the fall fits. So fitting a fall
+  to a loop never changes it without one.
 
 Only tested: that everything in the SVG repeats together after that length, and fades in the last
-second; that `loop` has no other effect on the fall, such as speeding it up; and that a card without
-`loop` is as it was before there was such a field.
+second; that `loop` has no other effect on the fall, such as speeding it up; that a loop that fits
+is never mentioned; and that a card without `loop` falls as it did before there was such a field.
 
 **The same picture each time.** The compiler checks that making it uses no clock, no outside random
 numbers and no other input than the card. That a seed repeats is tested too.
@@ -226,4 +229,9 @@ numbers and no other input than the card. That a seed repeats is tested too.
 would, for the example cards, three with deep snow, 59 random ones, 22 in parting air and 21 with a
 `loop`. It checks the box, the ground, the still picture, where the lettering is placed, the
 scenery, the support of every rest, what's drawn in front, that ledges catch, the steepness of the
-piles, the timing and the counts. It also spoils an SVG in 28 ways, and has to notice each.
+piles, the timing and the counts. It also spoils an SVG in 29 ways, and has to notice each. It
+snows on 100 doubtful ledges, to check which get a warning.
+
+test/viewers.py has Chromium and librsvg draw cards in the font Liberation Serif, and is skipped if
+any of those is missing. It checks the order of mixed lines, that the common alphabets stay in the
+box, and that cards look the same together in a page as alone. Other viewers and fonts aren't tried.
