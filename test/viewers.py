@@ -11,6 +11,7 @@ import re
 import shutil
 import subprocess
 import sys
+import unicodedata
 from pathlib import Path
 
 if not (shutil.which("chromium") and ctypes.util.find_library("rsvg-2")
@@ -144,6 +145,14 @@ def check_alphabets():
     assert not too_wide, f"{len(too_wide)} run out of the box in librsvg: {''.join(too_wide)}"
 
 
+def check_unseen_characters():
+    """No kind of space, separator or invisible mark makes a viewer take a line out of the box."""
+    unseen = [c for c in map(chr, range(0x10000)) if unicodedata.category(c) in ("Zs", "Zl", "Zp", "Cf")]
+    for character in unseen:
+        svg, empty = outside_the_box(lettered(f"Happy{character}new{character}year"))
+        assert in_librsvg(svg) == in_librsvg(empty), f"out of its box in librsvg: U+{ord(character):04X}"
+
+
 def check_slideshow(cards):
     """With all the cards in one page, each looks as it does alone, whether the others are hidden or behind it."""
     svgs = [run(card) for card in cards]
@@ -178,5 +187,6 @@ DAWN = {"theme": "dawn", "mix": {"leaves": 100},
 check_direction()
 check_alphabets()
 check_capitals()
+check_unseen_characters()
 check_slideshow([NIGHT, DAWN])
 check_slideshow(near_twins())
