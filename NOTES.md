@@ -75,6 +75,7 @@ None.
   only the error.
 - A `loop` of `null` is refused, as a `seconds` of `null` is.
 - Spaces at the ends of the greeting's lines are left out, and a run of them is drawn as one.
+  Unicode's line and paragraph separators count as spaces. Only `\n` starts a new line.
 - A count over 100,000 is refused by its own limit, before the card's size is looked at. So that
   message doesn't give the most pieces for the card's height.
 - An unknown field in a card is an error, and so is an output file that's the card itself.

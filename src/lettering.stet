@@ -10,13 +10,15 @@ pub type Direction = ltr | rtl
 // `x` is the line's middle and `y` its baseline. The viewer's font isn't known, so `length` is an
 // estimate that the viewer is told to stretch or squeeze the line to. Some take no notice, so
 // `size` leaves room for a line that's wider than that.
-pub data Line { text: Str, x: F64, y: F64, size: FontSize, length: F64, direction: Direction }
+pub data Line { text: Text, x: F64, y: F64, size: FontSize, length: F64, direction: Direction }
 
 const line_spacing = 1.25
 const share_of_height = 0.92
 
 pub fn lay_out(message: Str, box: Box) -> List<Line> {
-  texts = message.lines().map(line => line.trim())
+  // A browser draws Unicode's own separators as spaces, but librsvg would start a line there.
+  spaced = message.replace("\u{2028}", " ").replace("\u{2029}", " ")
+  texts = spaced.lines().map(line => line.trim())
   widest = texts.map(text => in_ems(text, greatest_width)).max() else return []
   if widest == 0.0 { return [] }
 
