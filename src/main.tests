@@ -57,7 +57,10 @@ test "bad input exits with 2, and writes nothing" with scenarios {
 }
 
 test "output that can't be saved exits with 3" with scenarios {
-  with_tool(() => { expect run_command("card -o nowhere/out.svg").exit_code == 3 })
+  stderr = "seedfall: couldn't write the output: \"nowhere/out.svg\": no such file or folder\n"
+  with_tool(() => {
+    expect run_command("card -o nowhere/out.svg") == CommandResult { exit_code: 3, stderr }
+  })
 }
 
 test "--seed replaces the card's seed" with scenarios {
@@ -386,5 +389,134 @@ test "every warning that applies is given" with scenarios {
     run = run_command(each("-", "- --counts"), input: source)
     expect run.exit_code == 0 and run.stderr.lines().size == 4
     expect run.stderr.starts_with("{bare(1)}{bare(2)}{too_short(7)}seedfall: held back ")
+  })
+}
+
+test "a piece that's held back isn't counted as released" with scenarios {
+  blocked = """
+    \{"greeting": \{"text": "Joy", "x": 0, "y": 0, "width": 800, "height": 536\},
+     "mix": \{"seeds": 1, "leaves": 2\}\}
+    """
+  with_tool(() => {
+    expect run_command("- --counts", input: blocked) == CommandResult {
+      stdout: "{empty_rows}\n0 released, 3 held back, 600 rejected\n",
+      stderr: "seedfall: held back 3 of the mix, for want of a clear path\n",
+    }
+  })
+}
+
+const empty_rows = """
+    second released  falling  resting     gone
+         0        0        0        0        0
+         1        0        0        0        0
+         2        0        0        0        0
+         3        0        0        0        0
+         4        0        0        0        0
+  """
+
+test "a ledge right under the greeting's box gets a warning, even with an empty mix"
+    with scenarios {
+  source = card_of(`"ledges": [[[300, 250], [500, 250], [500, 260], [300, 260]]],`, "")
+  with_tool(() => {
+    expect run_command("- --counts", input: source) == CommandResult {
+      stdout: "{empty_rows}\n0 released, 0 held back, 0 rejected\n",
+      stderr: bare(0),
+    }
+  })
+}
+
+test "a mistake in the card is named, and exits with 2" with scenarios {
+  (field, message) = each(
+    (
+      `"branches": [[[0, 250], [400, 250], [400, 260]], [[0, 249], [400, 249], [400, 260]]],`,
+      "branches[1] overlaps the greeting's box",
+    ),
+    (`"ledgs": [],`, "line 1: ledgs isn't allowed here. Did you mean ledges?"),
+  )
+
+  with_tool(() => {
+    expect run_command("-", input: card_of(field, "")) == refusal("-: {message}")
+  })
+}
+
+test "an outline that's both a ledge and a branch holds a ledge's pile" with scenarios {
+  shelf = "[[[20, 120], [200, 120], [200, 130], [20, 130]]]"
+  source = """
+    \{"width": 300, "height": 240, "ground": 10, "mix": \{"flakes": 1500\},
+     "greeting": \{"text": "Joy", "x": 230, "y": 20, "width": 60, "height": 30\},
+     "ledges": {shelf}, "branches": {shelf}\}
+    """
+  counts = """
+      second released  falling  resting     gone
+           0        8        8        0        0
+           1       82       79        3        0
+           2      157      140        7       10
+           3      233      138       25       70
+           4      308      148       57      103
+           5      383      177       97      109
+           6      458      193      155      110
+           7      532      186      224      122
+           8      607      201      279      127
+           9      682      217      335      130
+          10      757      217      408      132
+          11      832      186      508      138
+          12      907      190      562      155
+          13      983      209      612      162
+          14     1057      226      663      168
+          15     1133      242      704      187
+          16     1208      192      719      297
+          17     1283      129      787      367
+          18     1358      133      851      374
+          19     1431      155      893      383
+          20     1498      140      921      437
+          21     1498      102      942      454
+          22     1498       46      994      458
+          23     1498       14     1026      458
+          24     1498        8     1032      458
+          25     1498        5     1035      458
+          26     1498        2     1038      458
+          27     1498        1     1039      458
+          28     1498        0     1040      458
+          29     1498        0     1040      458
+          30     1498        0     1040      458
+          31     1498        0     1040      458
+    1498 released, 2 held back, 6903 rejected
+    """
+  with_tool(() => {
+    expect run_command("- --counts", input: source) == CommandResult {
+      stdout: "{counts}\n",
+      stderr: "seedfall: held back 2 of the mix, for want of a clear path\n",
+    }
+  })
+}
+
+test "a short loop ends a fall in time among ledges, a branch and parting air" with scenarios {
+  source = """
+    \{"width": 320, "height": 240, "ground": 10, "seconds": 8, "loop": 11, "seed": 7,
+     "greeting": \{"text": "Joy", "x": 120, "y": 110, "width": 80, "height": 40\},
+     "ledges": [[[110, 100], [210, 100], [210, 104], [110, 104]],
+                [[240, 200], [270, 160], [300, 200]]],
+     "branches": [[[0, 40], [90, 40], [90, 44], [0, 44]]],
+     "mix": \{"seeds": 20, "leaves": 80, "flakes": 300\}, "wind": \{"breeze": -10, "around": 100\}\}
+    """
+  counts = """
+      second released  falling  resting     gone
+           0        4        4        0        0
+           1       54       49        1        4
+           2      105       91        8        6
+           3      155      119       28        8
+           4      206      139       55       12
+           5      255      101      113       41
+           6      306       80      162       64
+           7      355       93      176       86
+           8      400       98      203       99
+           9      400       67      228      105
+          10      400        0      259      141
+          11      400        0      259      141
+    400 released, 0 held back, 325 rejected
+    """
+  with_tool(() => {
+    expect run_command("- --counts", input: source)
+      == CommandResult { stdout: "{counts}\n", stderr: "{bare(1)}{too_short(14)}" }
   })
 }
