@@ -5,10 +5,11 @@ import ./card { Card, Mix }
 import ./film { Film, fade }
 import ./flight { Flight, pace_of, to_pixels }
 import ./geometry { Box, Point }
+import ./lane { Lane }
 import ./parting { Parting }
 import ./piece { Frame, Kind, Look, Piece, Pose, Stage, copies, frames_per_second }
-import ./piles { Lane, Piles, Shed, Spot, copies_shed }
-import ./stack { fall_in_front, is_supported, lies_on_the_ground, the_ground_supports }
+import ./piles { Piles, Shed, copies_shed }
+import ./stack { Spot, fall_in_front, is_supported, lies_on_the_ground, the_ground_supports }
 import ./wind { Vector, Wind }
 
 // A piece that has found no clear release after this many tries is held back.
@@ -270,7 +271,7 @@ fn Director.step(edit self, take body: Airborne, edit moving: List<Airborne>) {
 
   body.flight.step(@wind)
   (frame, pose) = (body.flight.frame, body.flight.pose)
-  met = @piles.in_the_way(body.piece, pose.at, body.lane)
+  met = body.lane.in_the_way(@piles.columns, body.piece, pose.at)
   if met is some(spot) and @land(spot, body, edit moving) { return }
 
   match body.origin {
@@ -280,7 +281,7 @@ fn Director.step(edit self, take body: Airborne, edit moving: List<Airborne>) {
     }
     :shed => {
       // There's no later step in which to try the ground's stack, if another was in the way.
-      last = @piles.at_the_bottom(body.piece, pose.at, body.lane)
+      last = body.lane.at_the_bottom(@piles.columns, body.piece, pose.at)
       if last is some(spot) and last != met and @land(spot, body, edit moving) { return }
 
       // If no pile could take it, it carries on down in front, by the way that was tried.

@@ -1,9 +1,10 @@
 // All the card's stacks, and what happens when a piece comes down on one.
 import ./card { Card }
-import ./geometry { Point, pixel }
+import ./geometry { pixel }
+import ./lane { Lane }
 import ./piece { Frame, Piece, Pose, copies }
-import ./stack { Stack, is_supported, lying, supports_its_pieces }
-import ./terrain { Perch, column_width, is_on_scenery, largest_step }
+import ./stack { Spot, Stack, is_supported, lying, supports_its_pieces }
+import ./terrain { column_width, is_on_scenery, largest_step }
 
 // How far a piece that meets the side of a pile can tumble up onto it, in all and in one frame.
 const longest_climb = 18 * pixel
@@ -38,13 +39,10 @@ pub table Side | step: Int {
 // any higher, so it can't go round for ever.
 pub data Shed { piece: Piece, side: Side, lane: Lane }
 
-// Names a stack. Level 0 is its column's highest.
-pub data Spot { column: Size, level: Size }
-
 // Why a piece can't land. A path isn't clear if it covers the greeting or misses the deadline.
 pub type Refusal = no_clear_path | no_room
 
-pub type Piles { columns: List<List<Stack>>, pub readonly card: ProofOnly<Card> }
+pub type Piles { pub readonly columns: List<List<Stack>>, pub readonly card: ProofOnly<Card> }
   claim every column in @columns {
     every stack in column { is_on_scenery(@card, stack.perch) }
   }
@@ -143,61 +141,6 @@ pub fn Piles.pieces(self) -> List<Piece> {
 
   all
 }
-
-// Which stacks a piece can come down on. It passes in front of the others.
-pub type Lane =
-  | among_branches     // any of them
-  | in_the_open        // any that isn't on a branch
-  | below(Int, Perch)  // any whose top is lower than this y, except on the surface at this perch
-
-fn Lane.meets(self, stack: Stack) -> Bool {
-  match self {
-    :among_branches => true
-    :in_the_open => stack.perch.surface is not :branch
-    :below(y, left) => stack.top() > y
-      and (stack.perch.surface != left.surface or stack.perch.floor > left.floor + largest_step)
-  }
-}
-
-// Returns the first stack that a piece would come down on, if its next step were to `to`. In a wind
-// a step crosses several columns, and can go into a slope in any of them.
-pub fn Piles.in_the_way(self, piece: Piece, to: Point, lane: Lane) -> Spot? {
-  from = piece.latest().pose.at
-  last = @column_at(to.x)
-  var column = @column_at(from.x), y_in = from.y
-  loop {
-    next = column + (last - column).sign()
-    y_out = if column == last {
-      to.y
-    } else {
-      border = max(column, next) * column_width
-      from.y + (to.y - from.y) * (border - from.x) / (to.x - from.x)
-    }
-
-    met = @columns[column].find_where(stack => {
-      y_in <= stack.perch.floor + largest_step
-        and y_out + piece.look.kind.half_thickness >= stack.top()
-        and lane.meets(stack)
-    })
-
-    if met is some(level) { return Spot { column, level } }
-    if column == last { return none }
-    column = next
-    y_in = y_out
-  }
-}
-
-// Returns the ground's stack where a step to `to` ends, if the step goes right down to the ground.
-pub fn Piles.at_the_bottom(self, piece: Piece, to: Point, lane: Lane) -> Spot? {
-  column = @column_at(to.x)
-  level = @columns[column].size - 1
-  stack = @columns[column][level]
-  is_down = to.y + piece.look.kind.half_thickness >= stack.perch.floor
-  if is_down and lane.meets(stack) { Spot { column, level } } else { none }
-}
-
-// A piece that's partly out of the picture meets the column at the edge.
-fn Piles.column_at(self, x: Int) -> Int { (x / column_width).clamp(0, @columns.size - 1) }
 
 // Lands a piece whose next step, to `pose` in `frame`, has met this stack, and plays out any
 // avalanche that follows. `launch` is shown each piece that goes over an edge, and says whether it

@@ -1,4 +1,4 @@
-import ./geometry { Box }
+import ./geometry { Box, Point }
 import ./piece { Kind, Look, Stage }
 
 // The ground is at y = 180, and the greeting stands on its right end.
@@ -34,7 +34,8 @@ fn Bench.drop(edit self, kind: Kind, x: Int, max_shed: Int = Int.max_value()) {
   @frame += 1000
   piece = @release(kind, x, @frame)
   to = Point { x: x * pixel, y: 2000 }
-  spot = @piles.in_the_way(piece, to, :among_branches) else panic("there's always the ground")
+  spot = Lane.among_branches.in_the_way(@piles.columns, piece, to)
+    else panic("there's always the ground")
   var asked = 0
   launched = @piles.land(spot, piece, @frame + 1, Pose { at: to }, _ => {
     asked += 1
@@ -136,14 +137,14 @@ test "a piece that's blown into a sloping ledge meets it" {
   bench = Bench(scene_with(`"ledges": [[[70, 130], [140, 74], [140, 130]]]`))
   var piece = bench.release(:leaf, 83, 0)
   expect piece.fly_to(1, Pose { at: Point { x: 830, y: 1170 } })
-  expect bench.piles.in_the_way(piece, Point { x: 990, y: 1220 }, :in_the_open)
+  expect Lane.in_the_open.in_the_way(bench.piles.columns, piece, Point { x: 990, y: 1220 })
     is some(Spot { level: 0, .. })
 }
 
 // The stack that a shed piece would meet if it fell straight down.
 fn Bench.under(self, shed: Shed) -> Stack? {
   to = Point { ..shed.piece.latest().pose.at, y: 2000 }
-  spot = try @piles.in_the_way(shed.piece, to, shed.lane)
+  spot = try shed.lane.in_the_way(@piles.columns, shed.piece, to)
   @piles.columns[spot.column][spot.level]
 }
 
@@ -245,7 +246,8 @@ test "a piece doesn't wait in mid-air for the one that it will lie on" {
 fn Bench.drop_at(edit self, frame: Frame, x: Int) {
   piece = @release(:flake, x, frame - 1)
   to = Point { x: x * pixel, y: 2000 }
-  spot = @piles.in_the_way(piece, to, :among_branches) else panic("there's always the ground")
+  spot = Lane.among_branches.in_the_way(@piles.columns, piece, to)
+    else panic("there's always the ground")
   @shed.append(@piles.land(spot, piece, frame, Pose { at: to }, _ => true))
 }
 

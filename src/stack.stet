@@ -24,6 +24,9 @@ pub type Stack {
       and @pieces[i].latest().frame >= @pieces[i - 1].latest().frame
   }
 
+// Names a stack. Level 0 is its column's highest.
+pub data Spot { column: Size, level: Size }
+
 fn underside(piece: Piece) -> Int { piece.latest().pose.at.y + piece.look.kind.half_thickness }
 fn upper_side(piece: Piece) -> Int { piece.latest().pose.at.y - piece.look.kind.half_thickness }
 
