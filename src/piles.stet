@@ -3,7 +3,9 @@ import ./card { Card }
 import ./geometry { pixel }
 import ./lane { Lane }
 import ./piece { Frame, Piece, Pose, copies }
+import ./stability { has_spot, is_deeper_than, is_near, is_on_a_branch, is_stable, only_unsettles }
 import ./stack { Spot, Stack, is_supported, lying, supports_its_pieces }
+import ./steepness { Side, at_rest, failing_side, slope_of }
 import ./terrain { column_width, is_on_scenery, largest_step }
 
 // How far a piece that meets the side of a pile can tumble up onto it, in all and in one frame.
@@ -17,23 +19,7 @@ const longest_wait = 4
 // in the past, when they weren't yet as they are now.
 const longest_lag = 10
 
-// A stack starts to shed when it stands `too_steep` above the next one, and goes on until it's down
-// to `at_rest`. The gap between them is what makes an avalanche. No piece is thicker than
-// `at_rest`, so each one that moves ends up lower, and every avalanche ends.
-const too_steep = 66
-const at_rest = 36
-
-// A branch is narrow, so a pile on it is also steep from front to back, once it's deeper than this.
-// Where a pile from below has buried the branch, the depth is measured from that pile.
-const branch_hold = 5 * pixel
-
 const slide_frames = 2
-
-pub table Side | step: Int {
-  left         | -1
-  right        | 1
-  front        | 0
-}
 
 // A piece that has just gone over an edge. Its lane keeps it from landing again where it was, or
 // any higher, so it can't go round for ever.
@@ -49,57 +35,6 @@ pub type Piles { pub readonly columns: List<List<Stack>>, pub readonly card: Pro
 
   // Between landings, no pile is too steep.
   claim every spot: Spot { is_stable(@columns, spot) }
-
-// The numbers in these claims are those of NOTES.md, and not the constants that the code goes by.
-spec fn is_stable(columns: [List<Stack>], spot: Spot) -> Bool {
-  if not has_spot(columns, spot) { return true }
-  stack = columns[spot.column][spot.level]
-  (stack.perch.surface is not :branch or not is_deeper_than(columns, spot, 116))
-    and (spot.column == 0 or is_gentle_toward(stack, columns[spot.column - 1]))
-    and (spot.column == columns.size - 1 or is_gentle_toward(stack, columns[spot.column + 1]))
-}
-
-spec fn is_gentle_toward(stack: Stack, neighbors: [Stack]) -> Bool {
-  floor = stack.perch.floor
-  if any other in neighbors { (other.perch.floor - floor).abs() <= 60 } {
-    every other in neighbors {
-      if (other.perch.floor - floor).abs() <= 60 { other.top() - stack.top() <= 66 }
-    }
-  } else {
-    // Its surface ends here, unless a pile from below has buried the end.
-    floor - stack.top() <= 66 or any other in neighbors {
-      other.perch.floor > floor and other.top() - stack.top() <= 66
-    }
-  }
-}
-
-// Whether a stack stands more than `depth` above its own floor, and above every pile from below.
-spec fn is_deeper_than(columns: [List<Stack>], spot: Spot, depth: Int) -> Bool {
-  if not has_spot(columns, spot) { return false }
-  stack = columns[spot.column][spot.level]
-  stack.perch.floor - stack.top() > depth and every other in columns[spot.column] {
-    if other.perch.floor > stack.perch.floor { other.top() - stack.top() > depth }
-  }
-}
-
-// Whether a change to the stack at `changed` could make the one at `spot` too steep.
-spec fn is_near(columns: [List<Stack>], spot: Spot, changed: Spot) -> Bool {
-  spot == changed
-    or (spot.column - changed.column).abs() == 1
-    or (spot.column == changed.column and is_on_a_branch(columns, spot))
-}
-
-spec fn is_on_a_branch(columns: [List<Stack>], spot: Spot) -> Bool {
-  has_spot(columns, spot) and columns[spot.column][spot.level].perch.surface is :branch
-}
-
-spec fn only_unsettles(after: [List<Stack>], before: [List<Stack>], a: Spot, b: Spot) -> Bool {
-  every spot: Spot {
-    if is_stable(before, spot) {
-      is_stable(after, spot) or is_near(after, spot, a) or is_near(after, spot, b)
-    }
-  }
-}
 
 spec fn copies_in_stacks(columns: [List<Stack>], number: Int) -> Int {
   columns.sum(column => column.sum(stack => stack.copies(number)))
@@ -206,10 +141,6 @@ type Landing {
     }
   }
 
-spec fn has_spot(columns: [List<Stack>], spot: Spot) -> Bool {
-  spot.column < columns.size and spot.level < columns[spot.column].size
-}
-
 spec fn has_same_spots(a: [List<Stack>], b: [List<Stack>]) -> Bool {
   a.size == b.size and every column in 0..a.size { a[column].size == b[column].size }
 }
@@ -282,8 +213,8 @@ fn Landing.settle(edit self, start: Spot, frame: Frame, launch: fn(Shed) -> Bool
   while unsure.pop_front() is some(spot) {
     invariant every other: Spot { is_stable(@columns, other) or unsure.items().has(other) }
 
-    side = @failing_side(spot) else continue
-    while @slope(spot, side) is some(slope) and slope.drop > at_rest {
+    side = failing_side(@columns, spot) else continue
+    while slope_of(@columns, spot, side) is some(slope) and slope.drop > at_rest {
       invariant every other: Spot {
         is_stable(@columns, other) or unsure.items().has(other) or is_near(@columns, other, spot)
       }
@@ -377,112 +308,6 @@ fn Landing.doubt_branches(self, column: Size, edit unsure: Deque<Spot>) {
 
     if stack.perch.surface is :branch { unsure.push_back(Spot { column, level }) }
   }
-}
-
-// Returns a stack's steepest side, if that's too steep.
-fn Landing.failing_side(self, spot: Spot) -> Side? {
-  claim if result is none { is_stable(@columns, spot) }
-
-  // A tie goes to the side that the top piece lies toward, so that piles don't all lean one way.
-  top = try @at(spot).pieces.last()
-  leans_left = top.latest().pose.at.x < @at(spot).perch.x
-  sides: [Side; 3] = if leans_left { [:left, :right, :front] } else { [:right, :left, :front] }
-  var steepest: Side? = none, most = too_steep
-  for side in sides {
-    if @slope(spot, side) is some(slope) and slope.drop > most {
-      steepest = side
-      most = slope.drop
-    }
-  }
-
-  steepest
-}
-
-// How far a stack stands above what's on one side of it. With no stack to slide `onto`, that side
-// is an edge, and the drop is only measured to the stack's own floor, or to a pile that buries it.
-data Slope { drop: Int, onto: Spot? }
-
-// Returns none if nothing can leave by that side. A pile is taken to go on past the card's edge.
-fn Landing.slope(self, spot: Spot, side: Side) -> Slope? {
-  claim if side is not :front and 0 <= spot.column + side.step < @columns.size {
-    (result is some(slope) and slope.drop > too_steep)
-      or is_gentle_toward(@at(spot), @columns[spot.column + side.step])
-  }
-
-  claim if side is :front and is_on_a_branch(@columns, spot) {
-    (result is some(slope) and slope.drop > too_steep) or not is_deeper_than(@columns, spot, 116)
-  }
-
-  claim if side is :front and result is some(slope) and slope.drop > at_rest {
-    is_deeper_than(@columns, spot, 86)
-  }
-
-  stack = @at(spot)
-  if stack.pieces.is_empty() { return none }
-
-  if side is :front {
-    if stack.perch.surface is not :branch { return none }
-    depth = foot_of(stack, @columns[spot.column]) - stack.top()
-    return Slope { drop: depth - branch_hold, onto: none }
-  }
-
-  column = spot.column + side.step
-  neighbors = try @columns.get(column)
-  level = downhill_from(stack, neighbors)
-  next_top = neighbors[level].top()
-  if next_top > stack.perch.floor + largest_step {
-    Slope { drop: stack.perch.floor - stack.top(), onto: none }
-  } else {
-    Slope { drop: next_top - stack.top(), onto: Spot { column, level } }
-  }
-}
-
-// The y where a stack comes clear: its floor, or the top of a pile from below that has buried that.
-fn foot_of(stack: Stack, column: [Stack]) -> Int {
-  claim result <= stack.perch.floor and every other in column {
-    if other.perch.floor > stack.perch.floor { result <= other.top() }
-  }
-
-  var foot: Int = stack.perch.floor
-  for other in column {
-    if other.perch.floor > stack.perch.floor { foot = min(foot, other.top()) }
-  }
-
-  foot
-}
-
-// Chooses the stack in the next column that this one has to lean on: the lowest of those that carry
-// on its surface, or else the first below. A higher ledge holds nothing back, since the scenery is
-// flat and a pile grows up in front of it.
-fn downhill_from(stack: Stack, neighbors: [Stack]) -> Size {
-  claim result < neighbors.size
-  claim if any other in neighbors { carries_on(stack, other) } {
-    carries_on(stack, neighbors[result]) and every other in neighbors {
-      if carries_on(stack, other) { other.top() <= neighbors[result].top() }
-    }
-  } else {
-    neighbors[result].perch.floor > stack.perch.floor
-  }
-
-  var lowest: Size? = none
-  for level, other in neighbors {
-    invariant if lowest is some(best) { best < level and carries_on(stack, neighbors[best]) }
-    invariant every seen in neighbors[..level] {
-      if carries_on(stack, seen) { lowest is some(best) and seen.top() <= neighbors[best].top() }
-    }
-
-    if not carries_on(stack, other) { continue }
-    if lowest is some(best) and neighbors[best].top() >= other.top() { continue }
-    lowest = level
-  }
-
-  lowest
-    else neighbors.find_where(other => other.perch.floor > stack.perch.floor)
-    else panic("every column ends with the ground")
-}
-
-fn carries_on(stack: Stack, neighbor: Stack) -> Bool {
-  (neighbor.perch.floor - stack.perch.floor).abs() <= largest_step
 }
 
 fn Landing.slide(edit self, from: Spot, onto: Spot, side: Side, after: Frame) {

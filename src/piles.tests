@@ -54,10 +54,6 @@ fn Bench.depths(self, floor: Int) -> List<Int> {
   })
 }
 
-test "no piece is thicker than a slope at rest" {
-  expect 2 * each(Kind.all).half_thickness <= at_rest
-}
-
 test "two flakes stand, and a third slides off" {
   var bench = Bench()
   for _ in 0..2 { bench.drop(:flake, 25) }
