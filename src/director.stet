@@ -5,10 +5,11 @@ import ./card { Card, Mix }
 import ./film { Film, fade }
 import ./flight { Flight, pace_of, to_pixels }
 import ./geometry { Box, Point }
+import ./landing { Shed, copies_shed }
 import ./lane { Lane }
 import ./parting { Parting }
 import ./piece { Frame, Kind, Look, Piece, Pose, Stage, copies, frames_per_second }
-import ./piles { Piles, Shed, copies_shed }
+import ./piles { Piles }
 import ./stack { Spot, fall_in_front, is_supported, lies_on_the_ground, the_ground_supports }
 import ./wind { Vector, Wind }
 

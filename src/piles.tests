@@ -1,5 +1,8 @@
-import ./geometry { Box, Point }
+import ./geometry { Box, Point, pixel }
+import ./lane { Lane }
 import ./piece { Kind, Look, Stage }
+import ./steepness { Side }
+import ./terrain { column_width }
 
 // The ground is at y = 180, and the greeting stands on its right end.
 fn scene_with(scenery: Str) -> Card {
