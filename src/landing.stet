@@ -63,6 +63,10 @@ pub spec fn copies_shed(sheds: [Shed], number: Int) -> Int {
   sheds.count(shed => shed.piece.number == number)
 }
 
+spec fn is_in_doubt(columns: [List<Stack>], spot: Spot, changed: Spot) -> Bool {
+  has_spot(columns, spot) and (spot.column != changed.column or is_on_a_branch(columns, spot))
+}
+
 spec fn Landing.copies(self, number: Int) -> Int {
   copies_in_stacks(@columns, number) + copies_shed(@shed, number)
 }
@@ -212,48 +216,33 @@ fn Landing.doubt(self, spot: Spot, edit unsure: Deque<Spot>) {
   }
 
   unsure.push_back(spot)
-  @doubt_column(spot.column - 1, edit unsure)
-  @doubt_column(spot.column + 1, edit unsure)
-  @doubt_branches(spot.column, edit unsure)
+  for step in [-1, 1, 0] { @doubt_column(spot.column + step, spot, edit unsure) }
 }
 
-fn Landing.doubt_column(self, column: Int, edit unsure: Deque<Spot>) {
+// Lists every stack in a column beside the one that `changed`. In its own column only a branch's
+// pile is in doubt, since a drift that has slid away may have left that too deep.
+fn Landing.doubt_column(self, column: Int, changed: Spot, edit unsure: Deque<Spot>) {
   claim every other: Spot {
-    if (old unsure).items().has(other) or (has_spot(@columns, other) and other.column == column) {
+    if (old unsure).items().has(other)
+        or (other.column == column and is_in_doubt(@columns, other, changed)) {
       unsure.items().has(other)
     }
   }
 
   stacks = @columns.get(column) else return
-  for level in 0..stacks.size {
-    invariant every other: Spot {
-      if (old unsure).items().has(other) or (other.column == column and other.level < level) {
-        unsure.items().has(other)
-      }
-    }
-
-    unsure.push_back(Spot { column, level })
-  }
-}
-
-// A drift that has slid away may have left a branch's pile too deep.
-fn Landing.doubt_branches(self, column: Size, edit unsure: Deque<Spot>) {
-  claim every other: Spot {
-    if (old unsure).items().has(other)
-        or (is_on_a_branch(@columns, other) and other.column == column) {
-      unsure.items().has(other)
-    }
-  }
-
-  for level, stack in @columns[column] {
+  for level, stack in stacks {
     invariant every other: Spot {
       if (old unsure).items().has(other)
-          or (is_on_a_branch(@columns, other) and other.column == column and other.level < level) {
+          or (other.column == column
+            and other.level < level
+            and is_in_doubt(@columns, other, changed)) {
         unsure.items().has(other)
       }
     }
 
-    if stack.perch.surface is :branch { unsure.push_back(Spot { column, level }) }
+    if column != changed.column or stack.perch.surface is :branch {
+      unsure.push_back(Spot { column, level })
+    }
   }
 }
 
