@@ -2,7 +2,7 @@
 // struck out, as if it had never happened, and tried again from another place.
 import random
 import ./card { Card, Mix }
-import ./film { Film, fade }
+import ./film { Film, back_to_front, fade_start, shortest_loop }
 import ./flight { Flight, pace_of, to_pixels }
 import ./geometry { Box, Point }
 import ./landing { Shed, copies_shed }
@@ -18,10 +18,14 @@ pub const max_tries = 200
 
 pub data Outcome {
   film: Film,
-  rejected: Int,             // releases that were tried and struck out
-  held_back: List<Size>,     // the numbers of the pieces that were never released
-  needed_loop: Int? = none,  // the shortest loop that the fall fits, if the card's own is shorter
+  rejected: Int,          // releases that were tried and struck out
+  held_back: List<Size>,  // the numbers of the pieces that were never released
+  needed_loop: Int?,      // the shortest loop that the fall fits, if the card's own is shorter
 }
+
+// One playing of the whole mix, before it's given a length. The pieces are from back to front.
+data Fall { stage: Stage, pieces: List<Piece>, rejected: Int, held_back: List<Size> }
+  where every piece in pieces { piece.stage == stage }
 
 // One piece of the mix, and when it's due.
 data Cue { number: Size, kind: Kind, frame: Frame, tries: Int = 0 }
@@ -66,9 +70,24 @@ spec fn Director.copies(self, number: Int) -> Int {
     + @held_back.count(held => held == number)
 }
 
+// Whether each piece of the mix is in `pieces` once, or else was held back, and there are no
+// others.
+spec fn accounts_for(mix: Mix, pieces: [Piece], held_back: [Size]) -> Bool {
+  every n: Int {
+    copies(pieces, n) + held_back.count(held => held == n) == Int(is_in_mix(mix, n))
+  }
+}
+
+// Whether all that's left in the picture lies on the card's scenery, or on another of the pieces.
+spec fn all_are_supported(pieces: [Piece], card: Card) -> Bool {
+  every piece in pieces {
+    piece.latest().phase is :gone or is_supported(piece, card, pieces)
+  }
+}
+
 // Whether the fall is over by the time that the fade starts, in a loop of this many seconds.
-spec fn fits(film: Film, seconds: Int) -> Bool {
-  every piece in film.pieces { piece.latest().frame <= 10 * (seconds - 1) }
+spec fn fits(fall: Fall, seconds: Int) -> Bool {
+  every piece in fall.pieces { piece.latest().frame <= 10 * (seconds - 1) }
 }
 
 // A deadline can change a fall that would have met it anyway, since a shed piece needs time to get
@@ -81,16 +100,9 @@ pub fn direct(card: Card) -> Outcome {
   // None of them ever sinks into the card's ground.
   claim result.film.stage.ground == card.ground
 
-  // Each piece of the mix is in the film once, or else was held back, and there are no others.
-  claim every n: Int {
-    copies(result.film.pieces, n) + result.held_back.count(held => held == n)
-      == Int(is_in_mix(card.mix, n))
-  }
-
-  // Whatever is left in the picture lies on the card's scenery, or on another of the film's pieces.
-  claim every piece in result.film.pieces {
-    piece.latest().phase is :gone or is_supported(piece, card, result.film.pieces)
-  }
+  // No piece is lost or made up, and none is left in mid-air.
+  claim accounts_for(card.mix, result.film.pieces, result.held_back)
+  claim all_are_supported(result.film.pieces, card)
 
   // The air only parts by the card's own `around`, and not at all if that's 0.
   claim before Wind.new(parting: given) {
@@ -100,60 +112,42 @@ pub fn direct(card: Card) -> Outcome {
   // The film lasts for the card's loop, however long the fall would take.
   claim if card.loop_seconds is some(given) { result.film.length == 10 * given }
 
-  // If the fall is over with a second of the loop to spare, every piece moves as it does with none.
-  claim if card.loop_seconds is some(given)
-      and play(card, none) returns free
-      and fits(free.film, given) {
-    result.film.pieces == free.film.pieces
-  }
-
   // A loop never changes any path without being found too short.
   claim if result.needed_loop is none and play(card, none) returns free {
-    result.film.pieces == free.film.pieces
+    result.film.pieces == free.pieces
   }
 
   // It's found too short just if the fall doesn't fit, and the one that's needed is the shortest.
   claim if play(card, none) returns free {
-    if card.loop_seconds is some(given) and not fits(free.film, given) {
-      result.needed_loop is some(needed)
-        and fits(free.film, needed)
-        and not fits(free.film, needed - 1)
+    if card.loop_seconds is some(given) and not fits(free, given) {
+      result.needed_loop is some(needed) and fits(free, needed) and not fits(free, needed - 1)
     } else {
       result.needed_loop is none
     }
   }
 
-  var outcome = play(card, none)
-  seconds = card.loop_seconds else return outcome
-  length = seconds * frames_per_second
-  if not outcome.film.is_down_by(length - fade) {
-    needed = outcome.film.shortest_loop()
-    outcome = play(card, length - fade)
-    outcome.needed_loop = needed
+  var fall = play(card, none), needed_loop: Int? = none
+  shortest = shortest_loop(fall.pieces)
+  if card.loop_seconds is some(given) and given < shortest {
+    fall = play(card, fade_start(given))
+    needed_loop = shortest
   }
 
-  outcome.film.set_length(length)
-  outcome
+  Fall { stage, pieces, rejected, held_back } = take fall
+  Outcome { film: Film(stage, pieces, card.loop_seconds), rejected, held_back, needed_loop }
 }
 
 // Plays the card's fall, with every piece down by the `deadline`, if there is one.
-fn play(card: Card, deadline: Frame?) -> Outcome {
-  // `direct` passes these three on, for whichever fall it keeps.
-  claim result.film.stage == Stage {
+fn play(card: Card, deadline: Frame?) -> Fall {
+  claim result.stage == Stage {
     picture: Box { left: 0, top: 0, right: card.width, bottom: card.height },
     greeting: card.greeting,
     ground: card.ground,
     deadline,
   }
 
-  claim every n: Int {
-    copies(result.film.pieces, n) + result.held_back.count(held => held == n)
-      == Int(is_in_mix(card.mix, n))
-  }
-
-  claim every piece in result.film.pieces {
-    piece.latest().phase is :gone or is_supported(piece, card, result.film.pieces)
-  }
+  claim accounts_for(card.mix, result.pieces, result.held_back)
+  claim all_are_supported(result.pieces, card)
 
   // The wind is drawn first, so that changing the mix doesn't change the gusts.
   var rng = random.new(card.seed)
@@ -178,14 +172,15 @@ fn play(card: Card, deadline: Frame?) -> Outcome {
   }
 
   behind = director.piles.pieces() + take director.gone
-  film = Film(stage, behind, take director.in_front)
-  prove every piece in film.pieces {
-    if lies_on_the_ground(piece) { is_supported(piece, card, film.pieces) }
+  pieces = back_to_front(behind, take director.in_front)
+  fall = Fall { stage, pieces, rejected: director.rejected, held_back: director.held_back }
+  prove every piece in fall.pieces {
+    if lies_on_the_ground(piece) { is_supported(piece, card, fall.pieces) }
   } by {
-    the_ground_supports(piece, card, film.pieces)
+    the_ground_supports(piece, card, fall.pieces)
   }
 
-  Outcome { film, rejected: director.rejected, held_back: director.held_back }
+  fall
 }
 
 // Spreads each kind evenly over the card's seconds. The latest cue comes first.

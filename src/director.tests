@@ -382,22 +382,22 @@ fn shedding_card(seed: Int) -> Card {
 
 test "nothing moves after a deadline, not even what's shed, and each piece is accounted for" {
   deadline = each(10, 60, 100, 125)
-  Outcome { film, held_back, .. } = play(shedding_card(each(1..=3)), deadline)
-  expect film.pieces.all(piece => piece.latest().frame <= deadline)
-  expect film.pieces.size + held_back.size == 300
-  if deadline >= 100 { expect film.pieces.any(was_shed_past_the_greeting) }
+  Fall { pieces, held_back, .. } = play(shedding_card(each(1..=3)), deadline)
+  expect pieces.all(piece => piece.latest().frame <= deadline)
+  expect pieces.size + held_back.size == 300
+  if deadline >= 100 { expect pieces.any(was_shed_past_the_greeting) }
 }
 
 test "a release that would miss the deadline is tried again" {
   scene = Card { ..plain_card(), seed: each(1..=3) }
-  expect play(scene, none).film.census(85).falling > 0
+  expect direct(scene).film.census(85).falling > 0
   expect play(scene, 85).held_back.is_empty()
 }
 
 test "a deadline hurries nothing, and moves no release to another time" {
   scene = Card { ..plain_card(), mix: Mix { flakes: 60 }, weather: still_air, seconds: 20 }
-  unhurried = play(scene, none).film.pieces
-  pieces = play(scene, 120).film.pieces
+  unhurried = play(scene, none).pieces
+  pieces = play(scene, 120).pieces
 
   // Three flakes are due in each second, and one takes four or five to reach the ground.
   expect 20 <= pieces.count(piece => piece.latest().phase is :resting) <= 25

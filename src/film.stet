@@ -1,7 +1,8 @@
 // The finished animation: every piece that was released, from back to front.
+import ./card { LoopSeconds }
 import ./piece { Frame, Phase, Piece, Stage, frames_per_second }
 
-// How long the last picture is held before the film starts again, unless it's given a length.
+// How long the last picture is held before the film starts again, unless there's a loop to fill.
 const hold = 4 * frames_per_second
 
 // The pieces fade out at the end, so that the piles don't blink away as the film repeats.
@@ -19,33 +20,35 @@ pub type Film {
   // Nothing moves in the last second, so no piece fades or is cut off on its way down.
   claim every piece in @pieces { piece.latest().frame + 10 <= @length }
 
+// Holds the last picture for the rest of the loop, if there is one. No piece's path changes, so the
+// fall has to fit that loop, or to have been played to its deadline.
+pub fn Film.new(stage: Stage, take pieces: List<Piece>, loop_seconds: LoopSeconds? = none) -> Film {
+  proved require if loop_seconds is some(seconds) {
+    shortest_loop(pieces) <= seconds or stage.deadline == fade_start(seconds)
+  }
+
+  length = loop_seconds.map(seconds => seconds * frames_per_second) else (last_down(pieces) + hold)
+  Film { stage, pieces, length }
+}
+
+// The frame in which the last piece comes to rest or leaves the picture.
+fn last_down(pieces: [Piece]) -> Frame { pieces.map(piece => piece.latest().frame).max() else 0 }
+
+// The fewest whole seconds that leave room for the fall, and then the fade.
+pub fn shortest_loop(pieces: [Piece]) -> Int {
+  (last_down(pieces) + fade).ceil_div(frames_per_second)
+}
+
+pub fn fade_start(seconds: LoopSeconds) -> Frame { seconds * frames_per_second - fade }
+
 // The pieces `in_front` are drawn over all those `behind`.
-pub fn Film.new(stage: Stage, take behind: List<Piece>, take in_front: List<Piece> = []) -> Film {
-  claim result.stage == stage and is_permutation(result.pieces, old behind + old in_front)
+pub fn back_to_front(take behind: List<Piece>, take in_front: List<Piece>) -> List<Piece> {
+  claim is_permutation(result, old behind + old in_front)
 
   // Within each of those, what comes down later is drawn in front.
   behind.sort_by_int(piece => piece.latest().frame)
   in_front.sort_by_int(piece => piece.latest().frame)
-  pieces = behind + in_front
-  length = (pieces.map(piece => piece.latest().frame).max() else 0) + hold
-  Film { stage, pieces, length }
-}
-
-pub fn Film.is_down_by(self, frame: Int) -> Bool {
-  @pieces.all(piece => piece.latest().frame <= frame)
-}
-
-// The fewest whole seconds that leave room for the fall, and then the fade.
-pub fn Film.shortest_loop(self) -> Int {
-  last_down = @pieces.map(piece => piece.latest().frame).max() else 0
-  (last_down + fade).ceil_div(frames_per_second)
-}
-
-// Holds the last picture for a longer or a shorter time. No piece's path changes.
-pub fn Film.set_length(edit self, length: Frame) {
-  proved require @is_down_by(length - fade)
-
-  @length = length
+  behind + in_front
 }
 
 pub data Census { released: Size = 0, falling: Size = 0, resting: Size = 0, gone: Size = 0 }
