@@ -1,3 +1,4 @@
+// These tests drop pieces on real piles, so they cover the modules that piles.stet works with too.
 import ./geometry { Box, Point, pixel }
 import ./lane { Lane }
 import ./piece { Kind, Look, Stage }
@@ -20,6 +21,16 @@ fn scene() -> Card {
     """)
 }
 
+// Nothing can slide on this card, so no drift rises around a branch by itself.
+fn one_column(scenery: Str) -> Card { Card { ..scene_with(scenery), width: column_width } }
+
+type Height = Int where 1 <= it <= 24
+
+fn slab(height: Height) -> Text {
+  y = 180 - height
+  "[[70, {y}], [140, {y}], [140, {y}.5], [70, {y}.5]]"
+}
+
 type Bench { piles: Piles, card: Card, frame: Frame = 0, shed: List<Shed> = [] }
 
 fn Bench.new(card: Card = scene()) -> Bench { Bench { piles: Piles(card), card } }
@@ -31,16 +42,25 @@ fn Bench.release(self, kind: Kind, x: Int, frame: Frame) -> Piece {
   Piece(0, look, Stage { picture, greeting: @card.greeting, ground: @card.ground }, frame, above)
 }
 
-// Drops a piece straight down from `x`, long after the last one. Only the first `max_shed` pieces
-// that it sheds have a clear way down.
-fn Bench.drop(edit self, kind: Kind, x: Int, max_shed: Int = Int.max_value()) {
+// Drops a piece straight down from `x`. It lands on the first stack in its way, or else on the one
+// at `level`. It comes long after the last piece, or else lands in `frame`, as a release does
+// that's being tried again. Only the first `max_shed` pieces that it sheds have a clear way down.
+fn Bench.drop(
+  edit self,
+  kind: Kind,
+  x: Int,
+  level: Size? = none,
+  frame: Frame? = none,
+  max_shed: Int = Int.max_value(),
+) {
   @frame += 1000
-  piece = @release(kind, x, @frame)
+  arrival = frame else (@frame + 1)
+  piece = @release(kind, x, arrival - 1)
   to = Point { x: x * pixel, y: 2000 }
-  spot = Lane.among_branches.in_the_way(@piles.columns, piece, to)
-    else panic("there's always the ground")
+  first = Lane.among_branches.in_the_way(@piles.columns, piece, to) else panic("there's the ground")
+  spot = Spot { ..first, level: level else first.level }
   var asked = 0
-  launched = @piles.land(spot, piece, @frame + 1, Pose { at: to }, _ => {
+  launched = @piles.land(spot, piece, arrival, Pose { at: to }, _ => {
     asked += 1
     asked <= max_shed
   })
@@ -56,6 +76,56 @@ fn Bench.depths(self, floor: Int) -> List<Int> {
       .map(stack => floor * pixel - stack.top())
   })
 }
+
+// What a flying piece meets, which is lane.stet's job.
+
+test "a piece that's blown into a sloping ledge meets it" {
+  bench = Bench(scene_with(`"ledges": [[[70, 130], [140, 74], [140, 130]]]`))
+  var piece = bench.release(:leaf, 83, 0)
+  expect piece.fly_to(1, Pose { at: Point { x: 830, y: 1170 } })
+  expect Lane.in_the_open.in_the_way(bench.piles.columns, piece, Point { x: 990, y: 1220 })
+    is some(Spot { level: 0, .. })
+}
+
+// The stack that a shed piece would meet if it fell straight down.
+fn Bench.under(self, shed: Shed) -> Stack? {
+  to = Point { ..shed.piece.latest().pose.at, y: 2000 }
+  spot = try shed.lane.in_the_way(@piles.columns, shed.piece, to)
+  @piles.columns[spot.column][spot.level]
+}
+
+test "the ground catches what a branch that's lying on it sheds" {
+  var bench = Bench(one_column(`"branches": [[[0, 175], [210, 175], [210, 180], [0, 180]]]`))
+  while bench.shed.is_empty() { bench.drop(:flake, 3) }
+  expect bench.under(bench.shed[0])?.perch.surface == :ground
+}
+
+test "a shed piece is caught by any other surface whose pile is lower, and by nothing higher" (
+  ledge: Height,
+  branch: Height,
+  drops: List<(Kind, u8)>,
+) {
+  var bench = Bench(scene_with("\"ledges\": [{slab(ledge)}], \"branches\": [{slab(branch)}]"))
+  for (kind, x) in drops.first_items(6) {
+    for _ in 0..30 {
+      bench.drop(kind, 50 + Int(x) % 110) catch _ { continue }
+      for shed in replace(edit bench.shed, []) {
+        at = shed.piece.latest().pose.at
+        underside = at.y + shed.piece.look.kind.half_thickness
+        lower = bench.piles.columns[at.x / column_width].filter(stack => stack.top() > underside)
+
+        // One of those may be the stack that it has just left, though never the ground.
+        if bench.under(shed) is some(stack) {
+          expect lower.has(stack)
+        } else {
+          expect lower.size <= 1 and lower.all(stack => stack.perch.surface is not :ground)
+        }
+      }
+    }
+  }
+}
+
+// When a pile sheds, which is steepness.stet's job.
 
 test "two flakes stand, and a third slides off" {
   var bench = Bench()
@@ -132,81 +202,17 @@ test "a pile on a sloping ledge is no steeper than one on the level" {
   expect bench.piles.pieces().size > 0 and bench.piles.pieces().size + bench.shed.size == 60
 }
 
-test "a piece that's blown into a sloping ledge meets it" {
-  bench = Bench(scene_with(`"ledges": [[[70, 130], [140, 74], [140, 130]]]`))
-  var piece = bench.release(:leaf, 83, 0)
-  expect piece.fly_to(1, Pose { at: Point { x: 830, y: 1170 } })
-  expect Lane.in_the_open.in_the_way(bench.piles.columns, piece, Point { x: 990, y: 1220 })
-    is some(Spot { level: 0, .. })
-}
-
-// The stack that a shed piece would meet if it fell straight down.
-fn Bench.under(self, shed: Shed) -> Stack? {
-  to = Point { ..shed.piece.latest().pose.at, y: 2000 }
-  spot = try shed.lane.in_the_way(@piles.columns, shed.piece, to)
-  @piles.columns[spot.column][spot.level]
-}
-
-// Nothing can slide on this card, so no drift rises around a branch by itself.
-fn one_column(scenery: Str) -> Card { Card { ..scene_with(scenery), width: column_width } }
-
-test "the ground catches what a branch that's lying on it sheds" {
-  var bench = Bench(one_column(`"branches": [[[0, 175], [210, 175], [210, 180], [0, 180]]]`))
-  while bench.shed.is_empty() { bench.drop(:flake, 3) }
-  expect bench.under(bench.shed[0])?.perch.surface == :ground
-}
-
-type Height = Int where 1 <= it <= 24
-
-fn slab(height: Height) -> Text {
-  y = 180 - height
-  "[[70, {y}], [140, {y}], [140, {y}.5], [70, {y}.5]]"
-}
-
-test "a shed piece is caught by any other surface whose pile is lower, and by nothing higher" (
-  ledge: Height,
-  branch: Height,
-  drops: List<(Kind, u8)>,
-) {
-  var bench = Bench(scene_with("\"ledges\": [{slab(ledge)}], \"branches\": [{slab(branch)}]"))
-  for (kind, x) in drops.first_items(6) {
-    for _ in 0..30 {
-      bench.drop(kind, 50 + Int(x) % 110) catch _ { continue }
-      for shed in replace(edit bench.shed, []) {
-        at = shed.piece.latest().pose.at
-        underside = at.y + shed.piece.look.kind.half_thickness
-        lower = bench.piles.columns[at.x / column_width].filter(stack => stack.top() > underside)
-
-        // One of those may be the stack that it has just left, though never the ground.
-        if bench.under(shed) is some(stack) {
-          expect lower.has(stack)
-        } else {
-          expect lower.size <= 1 and lower.all(stack => stack.perch.surface is not :ground)
-        }
-      }
-    }
-  }
-}
-
-// Lands a flake on one stack, whatever is in front of it.
-fn Bench.drop_on(edit self, spot: Spot) {
-  @frame += 1000
-  to = Point { x: @piles.columns[spot.column][spot.level].perch.x, y: 2000 }
-  piece = @release(:flake, to.x / pixel, @frame)
-  @shed.append(@piles.land(spot, piece, @frame + 1, Pose { at: to }, _ => true))
-}
-
 test "a branch sheds at 11.6 pixels deep, measured from any drift that has buried it" {
   var bench = Bench(one_column(`"branches": [[[0, 170], [210, 170], [210, 172], [0, 172]]]`))
-  (branch, ground) = (Spot { column: 0, level: 0 }, Spot { column: 0, level: 1 })
+  (branch, ground) = (0, 1)
   drift = each(0..20)
-  for _ in 0..drift { bench.drop_on(ground) }
+  for _ in 0..drift { bench.drop(:flake, 3, level: ground) }
 
   // The branch is 10 pixels up, and each flake is 2.6 thick.
   buried = max(26 * drift - 100, 0)
-  for _ in 0..(buried + 116) / 26 { bench.drop_on(branch) }
+  for _ in 0..(buried + 116) / 26 { bench.drop(:flake, 3, level: branch) }
   expect bench.shed.is_empty()
-  bench.drop_on(branch)
+  bench.drop(:flake, 3, level: branch)
   expect bench.shed.size > 0 and 60 < bench.depths(170)[0] - buried <= 86
 }
 
@@ -217,13 +223,15 @@ test "as a drift rises and slides away, no branch holds more than 11.6 pixels ab
   var bench = Bench(scene_with("\"branches\": [{slab(height)}]"))
   for (is_on_branch, x) in drops.first_items(12) {
     for _ in 0..20 {
-      bench.drop_on(Spot { column: 13 + Int(x) % 4, level: Int(not is_on_branch) })
+      bench.drop(:flake, 95 + 7 * (Int(x) % 4), level: Int(not is_on_branch))
       for column in bench.piles.columns[10..20] {
         expect min(column[0].perch.floor, column[1].top()) - column[0].top() <= 116
       }
     }
   }
 }
+
+// When things happen in a landing, which is landing.stet's job.
 
 test "a piece doesn't wait in mid-air for the one that it will lie on" {
   var bench = Bench()
@@ -241,30 +249,21 @@ test "a piece doesn't wait in mid-air for the one that it will lie on" {
   ) fails :no_room
 }
 
-// Lands a flake in a frame of its own, as a release does that's being tried again.
-fn Bench.drop_at(edit self, frame: Frame, x: Int) {
-  piece = @release(:flake, x, frame - 1)
-  to = Point { x: x * pixel, y: 2000 }
-  spot = Lane.among_branches.in_the_way(@piles.columns, piece, to)
-    else panic("there's always the ground")
-  @shed.append(@piles.land(spot, piece, frame, Pose { at: to }, _ => true))
-}
-
 test "a stack can't lean on neighbors that only arrive a minute later" {
   var bench = Bench()
-  for x in [18, 32] { bench.drop_at(700, x) }
+  for x in [18, 32] { bench.drop(:flake, x, frame: 700) }
   for frame in 100..103 {
-    bench.drop_at(frame, 25) catch _ {}
+    bench.drop(:flake, 25, frame: frame) catch _ {}
   }
 
   expect bench.depths(180)[3] <= 66
 }
 
-test "nor can a branch's pile be held up by a drift that only arrives a minute later" {
+test "a branch's pile can't be held up by a drift that only arrives a minute later" {
   var bench = Bench(one_column(`"branches": [[[0, 170], [210, 170], [210, 172], [0, 172]]]`))
-  for _ in 0..10 { bench.drop_on(Spot { column: 0, level: 1 }) }
+  for _ in 0..10 { bench.drop(:flake, 3, level: 1) }
   for frame in 100..106 {
-    bench.drop_at(frame, 3) catch _ {}
+    bench.drop(:flake, 3, frame: frame) catch _ {}
   }
 
   expect bench.depths(170)[0] <= 116
@@ -281,6 +280,8 @@ test "nothing moves before the landing that sets it off" {
     }
   }
 }
+
+// Landings that are refused.
 
 test "a landing is undone if a piece that it sheds has no clear way down" {
   var bench = Bench()
