@@ -94,6 +94,20 @@ fn Bench.under(self, shed: Shed) -> Stack? {
   @piles.columns[spot.column][spot.level]
 }
 
+// Checks that a shed piece would meet a pile that's lower than where it lay, if there is one.
+fn Bench.check_catch(self, shed: Shed) {
+  at = shed.piece.latest().pose.at
+  underside = at.y + shed.piece.look.kind.half_thickness
+  lower = @piles.columns[at.x / column_width].filter(stack => stack.top() > underside)
+
+  // One of those may be the stack that it has just left, though never the ground.
+  if @under(shed) is some(stack) {
+    expect lower.has(stack)
+  } else {
+    expect lower.size <= 1 and lower.all(stack => stack.perch.surface is not :ground)
+  }
+}
+
 test "the ground catches what a branch that's lying on it sheds" {
   var bench = Bench(one_column(`"branches": [[[0, 175], [210, 175], [210, 180], [0, 180]]]`))
   while bench.shed.is_empty() { bench.drop(:flake, 3) }
@@ -109,20 +123,22 @@ test "a shed piece is caught by any other surface whose pile is lower, and by no
   for (kind, x) in drops.first_items(6) {
     for _ in 0..30 {
       bench.drop(kind, 50 + Int(x) % 110) catch _ { continue }
-      for shed in replace(edit bench.shed, []) {
-        at = shed.piece.latest().pose.at
-        underside = at.y + shed.piece.look.kind.half_thickness
-        lower = bench.piles.columns[at.x / column_width].filter(stack => stack.top() > underside)
-
-        // One of those may be the stack that it has just left, though never the ground.
-        if bench.under(shed) is some(stack) {
-          expect lower.has(stack)
-        } else {
-          expect lower.size <= 1 and lower.all(stack => stack.perch.surface is not :ground)
-        }
-      }
+      for shed in replace(edit bench.shed, []) { bench.check_catch(shed) }
     }
   }
+}
+
+test "a shed piece passes in front of a drift that has since grown as high as where it lay" {
+  var bench = Bench(one_column(`"branches": [[[0, 175], [210, 175], [210, 180], [0, 180]]]`))
+  while bench.shed.is_empty() { bench.drop(:flake, 3) }
+  shed = bench.shed[0]
+
+  // It lay 15.4 pixels above the ground, and each flake is 2.6 thick.
+  for _ in 0..5 { bench.drop(:flake, 3, level: 1) }
+  expect bench.under(shed) is not none
+  bench.drop(:flake, 3, level: 1)
+  expect bench.under(shed) is none
+  bench.check_catch(shed)
 }
 
 // When a pile sheds, which is steepness.stet's job.
