@@ -60,17 +60,6 @@ test "around is 0 to 1,000, and any other is refused as a bad gusts is" {
   }
 }
 
-test "a message can have lines, but nothing that XML can't hold" {
-  expect is_printable("Frohe\nWeihnachten ❄")
-  expect not is_printable("a\u{7}") and not is_printable("\u{FFFF}")
-}
-
-test "a damaged card is read or refused, without a panic" (position: u16, byte: u8) {
-  var source = concat(["\{", hello, `, "mix": {"seeds": 3}, "ledges": [[[0,0],[9,0],[9,9]]]}`])
-  source[Int(position) % source.size] = byte
-  _ = parse(source) catch _ { return }
-}
-
 test "loop is 2 to 7,200 or left out, and any other is refused as a bad seconds is" {
   expect card_with(`"seconds": 5`).loop_seconds is none
   expect card_with(`"loop": 2`).loop_seconds == 2
@@ -84,4 +73,15 @@ test "loop is 2 to 7,200 or left out, and any other is refused as a bad seconds 
     expect message.contains("loop")
     expect message == complaint("\"seconds\": {bad}").replace("seconds", "loop")
   }
+}
+
+test "a message can have lines, but nothing that XML can't hold" {
+  expect is_printable("Frohe\nWeihnachten ❄")
+  expect not is_printable("a\u{7}") and not is_printable("\u{FFFF}")
+}
+
+test "a damaged card is read or refused, without a panic" (position: u16, byte: u8) {
+  var source = concat(["\{", hello, `, "mix": {"seeds": 3}, "ledges": [[[0,0],[9,0],[9,9]]]}`])
+  source[Int(position) % source.size] = byte
+  _ = parse(source) catch _ { return }
 }

@@ -32,6 +32,8 @@ fn plain_card() -> Card {
   }
 }
 
+// Releases.
+
 test "the whole mix is released, in the card's seconds, though some tries are rejected" {
   outcome = direct(plain_card())
   pieces = outcome.film.pieces
@@ -65,62 +67,6 @@ test "an empty mix makes an empty film" {
   expect direct(Card { ..plain_card(), mix: Mix {}, weather }).film.pieces.is_empty()
 }
 
-test "pieces settle on a ledge, a branch and the ground" {
-  scene = Card { ..plain_card(), ledges: [slab(0, 80, 70)], branches: [slab(250, 60, 70)] }
-  undersides = direct(scene).film.pieces
-    .filter(piece => piece.latest().phase is :resting)
-    .map(piece => piece.latest().pose.at.y + piece.look.kind.half_thickness)
-  expect [80, 60, 230].all(floor => undersides.has(floor * pixel))
-}
-
-test "a thin ledge shelters what's under it" {
-  scene = Card { ..plain_card(), ledges: [slab(-10, 50, 340)], weather: still_air }
-  expect direct(scene).film.pieces.all(piece => {
-    piece.latest().phase is :gone or piece.latest().pose.at.y < 50 * pixel
-  })
-}
-
-test "a ledge with a branch lying on it, or a trunk behind it, still shelters what's under it" {
-  trunk: Outline =
-    [(200, -100), (900, -100), (900, 900), (200, 900)].map(((x, y)) => Point { x, y })
-  branches: List<Outline> = [each(slab(20, 46, 280), trunk)]
-  scene = Card { ..plain_card(), ledges: [slab(-10, 50, 340)], branches, weather: still_air }
-  expect direct(scene).film.pieces.all(piece => {
-    piece.latest().phase is :gone or piece.latest().pose.at.y < 50 * pixel
-  })
-}
-
-// Whether the piece rested above the greeting, and later got below it.
-fn was_shed_past_the_greeting(piece: Piece) -> Bool {
-  piece.keys.any(key => key.phase is :resting and key.pose.at.y < 110 * pixel)
-    and piece.latest().pose.at.y > 150 * pixel
-}
-
-test "a ledge over the greeting sheds, but only where the way down is clear" {
-  scene = Card {
-    ..plain_card(),
-    ledges: [slab(110, 100, 100)],
-    mix: Mix { leaves: 100, flakes: 700 },
-    seconds: 20,
-  }
-
-  outcome = direct(scene)
-  expect outcome.film.pieces.count(was_shed_past_the_greeting) >= 5
-  expect outcome.film.pieces.size == 800
-}
-
-test "a branch catches some of what crosses it, and lets most by" {
-  scene = Card {
-    ..plain_card(),
-    branches: [slab(-10, 50, 340)],
-    greeting: box(0, 220, 10, 10),
-    weather: still_air,
-  }
-
-  caught = direct(scene).film.pieces.count(piece => piece.latest().pose.at.y < 50 * pixel)
-  expect 10 <= caught < 30
-}
-
 type Small = Int where 1 <= it <= 120
 
 test "any small card in any weather is finished, with every piece accounted for" (
@@ -151,6 +97,66 @@ test "any small card in any weather is finished, with every piece accounted for"
   numbers = outcome.film.pieces.map(piece => piece.number) + outcome.held_back
   expect numbers.sorted() == List.filled_by(21, number => Size(number))
 }
+
+// Ledges and branches.
+
+test "pieces settle on a ledge, a branch and the ground" {
+  scene = Card { ..plain_card(), ledges: [slab(0, 80, 70)], branches: [slab(250, 60, 70)] }
+  undersides = direct(scene).film.pieces
+    .filter(piece => piece.latest().phase is :resting)
+    .map(piece => piece.latest().pose.at.y + piece.look.kind.half_thickness)
+  expect [80, 60, 230].all(floor => undersides.has(floor * pixel))
+}
+
+test "a thin ledge shelters what's under it" {
+  scene = Card { ..plain_card(), ledges: [slab(-10, 50, 340)], weather: still_air }
+  expect direct(scene).film.pieces.all(piece => {
+    piece.latest().phase is :gone or piece.latest().pose.at.y < 50 * pixel
+  })
+}
+
+test "a ledge with a branch lying on it, or a trunk behind it, still shelters what's under it" {
+  trunk: Outline =
+    [(200, -100), (900, -100), (900, 900), (200, 900)].map(((x, y)) => Point { x, y })
+  branches: List<Outline> = [each(slab(20, 46, 280), trunk)]
+  scene = Card { ..plain_card(), ledges: [slab(-10, 50, 340)], branches, weather: still_air }
+  expect direct(scene).film.pieces.all(piece => {
+    piece.latest().phase is :gone or piece.latest().pose.at.y < 50 * pixel
+  })
+}
+
+test "a branch catches some of what crosses it, and lets most by" {
+  scene = Card {
+    ..plain_card(),
+    branches: [slab(-10, 50, 340)],
+    greeting: box(0, 220, 10, 10),
+    weather: still_air,
+  }
+
+  caught = direct(scene).film.pieces.count(piece => piece.latest().pose.at.y < 50 * pixel)
+  expect 10 <= caught < 30
+}
+
+// Whether the piece rested above the greeting, and later got below it.
+fn was_shed_past_the_greeting(piece: Piece) -> Bool {
+  piece.keys.any(key => key.phase is :resting and key.pose.at.y < 110 * pixel)
+    and piece.latest().pose.at.y > 150 * pixel
+}
+
+test "a ledge over the greeting sheds, but only where the way down is clear" {
+  scene = Card {
+    ..plain_card(),
+    ledges: [slab(110, 100, 100)],
+    mix: Mix { leaves: 100, flakes: 700 },
+    seconds: 20,
+  }
+
+  outcome = direct(scene)
+  expect outcome.film.pieces.count(was_shed_past_the_greeting) >= 5
+  expect outcome.film.pieces.size == 800
+}
+
+// The ground.
 
 // A fallen branch lies along the ground, which is at y = 536.
 const fallen_branch = """
@@ -205,6 +211,8 @@ test "a drift goes on growing over a fallen branch" {
   highest = resting.map(piece => piece.latest().pose.at.y).min() else panic("some snow settles")
   expect scene.ground - highest >= 40 * pixel
 }
+
+// The parting air.
 
 // A greeting 500 pixels wide, over a shelf at y = 460.
 const wide_greeting = """
@@ -308,7 +316,7 @@ test "in parting air, paths bend smoothly, seeds spin and leaves rock" {
   }
 }
 
-test "in parting air, the seed still decides the film" {
+test "in parting air, the seed alone decides the film" {
   expect direct(mixed_and_parted(150)).film.pieces == direct(mixed_and_parted(150)).film.pieces
 }
 
@@ -367,6 +375,8 @@ test "wherever the box is and whatever the air does, each piece only goes down u
     for i in 1..keys.size { expect keys[i].pose.at.y > keys[i - 1].pose.at.y }
   }
 }
+
+// Deadlines and loops.
 
 // Piles shed from a ledge and a branch, and the last piece is down after some 16 seconds.
 fn shedding_card(seed: Int) -> Card {

@@ -98,8 +98,10 @@ test "a capital is taken for one in any alphabet, so a browser doesn't squeeze i
   expect usual_width(each("Н", "Λ", "Ø", "É")) == usual_width("H")
 }
 
-test "plain English is within a tenth of the size at which it would fill 92% of the box" {
+test "plain English fills most of its box's width, and leaves room for a wider font" {
   [line] = lay_out("Happy holidays", Box { left: 0, top: 0, right: 3000, bottom: 1000 })
     else panic("there's one line")
+
+  // The line is 6.58 ems long, so at these sizes it's about 248 to 276 of the box's 300 pixels.
   expect 0.9 * 41.95 <= line.size < 41.95
 }

@@ -63,7 +63,7 @@ test "a piece that no stack takes falls as far as the ground, and rests there in
   expect piece.latest().phase is :resting and piece.latest().pose.at == Point { x: kept_to, y }
 }
 
-test "but not where it would cover the greeting" {
+test "a piece that no stack takes can't rest where it would cover the greeting" {
   var piece = falling(:seed)
   expect not fall_in_front(edit piece, 2, Pose { at: Point { x: 800, y: 1100 } })
   expect piece == falling(:seed)

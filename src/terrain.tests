@@ -21,7 +21,7 @@ test "a top that's inside another shape isn't a perch" {
     == [(50, :ledge), (180, :ground)]
 }
 
-test "nor is one that's steep, out of the picture, under the ground or without thickness" {
+test "a top that's steep, out of the picture, under the ground or of no thickness isn't a perch" {
   outline = each(
     "[[0, 50], [30, 80], [0, 80]]",
     "[[0, -5], [30, -5], [0, 30]]",
@@ -32,11 +32,18 @@ test "nor is one that's steep, out of the picture, under the ground or without t
   expect floors("\"ledges\": [{outline}]") == [(180, :ground)]
 }
 
-test "nor is the seam between two shapes that share a sloping edge" {
+test "the seam between two shapes that share a sloping edge isn't a perch" {
   y = each(60..90)
   upper = "[[-10, {y}], [290, 170], [290, 40], [-10, 40]]"
   lower = "[[290, 170], [-10, {y}], [-10, 175], [290, 175]]"
   expect floors("\"ledges\": [{upper}, {lower}]") == [(40, :ledge), (180, :ground)]
+}
+
+test "a top may slope by 4 in 5, either way, and no more" {
+  expect floors(`"ledges": [[[0, 50], [50, 90], [0, 90]]]`)[0] == (58, :ledge)
+  expect floors(`"ledges": [[[0, 90], [50, 50], [50, 90]]]`)[0] == (81, :ledge)
+  expect floors(`"ledges": [[[0, 50], [50, 90.1], [0, 99]]]`) == [(180, :ground)]
+  expect floors(`"ledges": [[[0, 90.1], [50, 50], [50, 99]]]`) == [(180, :ground)]
 }
 
 type Corner = Int where 0 <= it <= 20
@@ -54,13 +61,6 @@ test "branches make no difference to where ledges catch" (
   alone = "\"ledges\": {as_json(ledges)}"
   together = floors("{alone}, \"branches\": {as_json(branches)}")
   expect together.filter(((_, surface)) => surface is not :branch) == floors(alone)
-}
-
-test "a top may slope by 4 in 5, either way, and no more" {
-  expect floors(`"ledges": [[[0, 50], [50, 90], [0, 90]]]`)[0] == (58, :ledge)
-  expect floors(`"ledges": [[[0, 90], [50, 50], [50, 90]]]`)[0] == (81, :ledge)
-  expect floors(`"ledges": [[[0, 50], [50, 90.1], [0, 99]]]`) == [(180, :ground)]
-  expect floors(`"ledges": [[[0, 90.1], [50, 50], [50, 99]]]`) == [(180, :ground)]
 }
 
 // The greeting's box is from (45, 40) to (75, 60), and the ground is at y = 110.
