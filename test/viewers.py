@@ -14,17 +14,14 @@ import sys
 import unicodedata
 from pathlib import Path
 
+from program import run
+
 if not (shutil.which("chromium") and ctypes.util.find_library("rsvg-2")
         and "Liberation Serif" in subprocess.getoutput("fc-list")):
     Path(os.environ["SKIP_FILE"]).write_text("it needs Chromium, librsvg and the font Liberation Serif")
     sys.exit()
 
 rsvg, cairo, gobject = (ctypes.CDLL(ctypes.util.find_library(name)) for name in ("rsvg-2", "cairo", "gobject-2.0"))
-
-
-def run(card):
-    return subprocess.run([os.environ["PROGRAM"], "-"], input=json.dumps(card),
-                          capture_output=True, text=True, check=True).stdout
 
 
 def lettered(text, width=300, height=100):
