@@ -181,9 +181,10 @@ NIGHT = {"theme": "night", "mix": {},
 DAWN = {"theme": "dawn", "mix": {"leaves": 100},
         "greeting": {"text": "Happy holidays", "x": 250, "y": 150, "width": 300, "height": 100}}
 
-check_direction()
-check_alphabets()
-check_capitals()
-check_unseen_characters()
-check_slideshow([NIGHT, DAWN])
-check_slideshow(near_twins())
+if __name__ == "__main__":
+    check_direction()
+    check_alphabets()
+    check_capitals()
+    check_unseen_characters()
+    check_slideshow([NIGHT, DAWN])
+    check_slideshow(near_twins())
