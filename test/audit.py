@@ -9,8 +9,8 @@ import xml.etree.ElementTree as ET
 from collections import defaultdict
 from pathlib import Path
 
-from card_makers import (FALLEN_BRANCH, WIDE_GREETING, doubtful_ledge, low_card, parted, random_card, roofed_card,
-                         shelf_card, tall_card)
+from card_makers import (BRANCH_BEHIND_LEDGE, FALLEN_BRANCH, WIDE_GREETING, doubtful_ledge, low_card, parted,
+                         random_card, roofed_card, shelf_card, tall_card)
 from program import finish, run
 from rules import COLUMN, audit, check_directions, floors_at, middle
 from svg_reader import SVG, Piece
@@ -63,7 +63,7 @@ def check_examples():
 
 
 def cards_to_audit():
-    yield from [FALLEN_BRANCH, shelf_card(24), shelf_card(0)]
+    yield from [FALLEN_BRANCH, BRANCH_BEHIND_LEDGE, shelf_card(24), shelf_card(0)]
     yield from [parted(WIDE_GREETING, 150), parted(shelf_card(24), 1000), {**parted(WIDE_GREETING, 150), "loop": 45}]
 
     # Each of these once had a piece that stopped in mid-air.

@@ -2,6 +2,7 @@
 """Tests the audit itself, by giving it SVGs that break the rules."""
 import re
 
+from card_makers import BRANCH_BEHIND_LEDGE
 from program import run
 from rules import audit
 
@@ -72,5 +73,12 @@ def check_the_audit():
     expect_fault("too steep", card, with_flakes((600, 987), (670, 987), (670, 961), (670, 935)))  # at the end
 
 
+def check_branch_depth():
+    """A pile that a ledge may hold is too deep for the branch behind it, once the ledge is taken away."""
+    svg = re.sub(r'(<g id="ledges".*?>).*?</g>', r"\1</g>", run(BRANCH_BEHIND_LEDGE))
+    expect_fault("too steep", {**BRANCH_BEHIND_LEDGE, "ledges": []}, svg)
+
+
 if __name__ == "__main__":
     check_the_audit()
+    check_branch_depth()

@@ -98,6 +98,13 @@ FALLEN_BRANCH = {
     "ledges": [], "branches": [[[0, 530], [800, 530], [800, 538], [0, 538]]],
 }
 
+SHELF = [[20, 120], [200, 120], [200, 130], [20, 130]]
+BRANCH_BEHIND_LEDGE = {
+    "width": 300, "height": 240, "ground": 10, "mix": {"flakes": 1500},
+    "greeting": {"text": "Joy", "x": 230, "y": 20, "width": 60, "height": 30},
+    "ledges": [SHELF], "branches": [SHELF],
+}
+
 WIDE_GREETING = {
     "width": 800, "height": 560, "ground": 24, "theme": "night", "mix": {"flakes": 1500},
     "greeting": {"text": "Happy holidays\nfrom all of us", "x": 150, "y": 180, "width": 500, "height": 140},

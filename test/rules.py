@@ -183,8 +183,8 @@ def floors_at(card, x):
                 over, under = ([other for other in hiding if is_inside(other, x, level)]
                                for level in (floor - 1 + half, floor + half))
 
-                # If two shapes start at the same height, the first one counts.
-                if 0 < floor < ground and not over and under[:1] == [outline]:
+                # If two shapes start at the same height, the first one counts, even if they're equal.
+                if 0 < floor < ground and not over and under and under[0] is outline:
                     found[floor] = field
     return found
 
