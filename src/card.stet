@@ -1,7 +1,7 @@
 // The card that someone asks for, and how it's read from JSON. The file is in pixels, and a Card is
 // in geometry's tenths of a pixel.
 import json { Json }
-import ./geometry { Box, Coordinate, Outline, Point, pixel }
+import ./geometry { Box, Coordinate, Outline, Point, pixel, to_tenths }
 
 // These ranges only keep the arithmetic in bounds. They're far beyond what a card needs.
 type Side = Int where 1 <= it <= 10_000
@@ -158,7 +158,7 @@ fn check_size(mix: Mix, height: Side) {
 fn outlines(field: Str, shapes: [Corners], greeting: Box) -> List<Outline> {
   var found = List<Outline>()
   for index, corners in shapes {
-    outline: Outline = corners.map(((x, y)) => Point { x: tenths(x), y: tenths(y) })
+    outline: Outline = corners.map(((x, y)) => Point { x: to_tenths(x), y: to_tenths(y) })
     if greeting.overlaps(outline) {
       fail BadCard { message: "{field}[{index}] overlaps the greeting's box" }
     }
@@ -167,10 +167,6 @@ fn outlines(field: Str, shapes: [Corners], greeting: Box) -> List<Outline> {
   }
 
   found
-}
-
-fn tenths(position: Position) -> Coordinate {
-  (position * F64(pixel)).round().to_int() else panic("a Position is finite")
 }
 
 // XML has no way to write most control characters, or the last two of these.

@@ -3,7 +3,7 @@
 import random
 import ./card { Card, Mix }
 import ./film { Film, back_to_front, fade_start, shortest_loop }
-import ./flight { Flight, pace_of, to_pixels }
+import ./flight { Flight, pace_of }
 import ./geometry { Box, Point }
 import ./landing { Shed, copies_shed }
 import ./lane { Lane }
@@ -217,7 +217,7 @@ fn Director.release(edit self, cue: Cue) -> Airborne {
   look = Look { kind: cue.kind, radius, shade: u8(@rng.below(256)) }
   time = F64(cue.frame) / F64(frames_per_second)
   pose = Pose { at: @entry_point(radius, time), spin: @rng.below(360) }
-  velocity = Vector { x: @wind.at(to_pixels(pose.at), time).x, y: entry_speed }
+  velocity = Vector { x: @wind.at(Vector.from_point(pose.at), time).x, y: entry_speed }
   Airborne {
     piece: Piece(cue.number, look, @stage, cue.frame, pose),
     flight: Flight(cue.kind, cue.frame, pose, velocity, edit @rng),
@@ -236,8 +236,8 @@ fn Director.entry_point(edit self, radius: Int, time: F64) -> Point {
   top = Point { x: @rng.below(width), y: -radius }
   inflows = [
     F64(width) * entry_speed,
-    F64(height) * max(@wind.at(to_pixels(left), time).x, 0.0),
-    F64(height) * max(-@wind.at(to_pixels(right), time).x, 0.0),
+    F64(height) * max(@wind.at(Vector.from_point(left), time).x, 0.0),
+    F64(height) * max(-@wind.at(Vector.from_point(right), time).x, 0.0),
   ]
 
   [top, left, right][@rng.weighted(inflows) else panic("the top's inflow is above zero")]

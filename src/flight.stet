@@ -2,7 +2,7 @@
 import math { tau }
 import random
 import ./card { Mix }
-import ./geometry { Coordinate, Point, pixel }
+import ./geometry { Point, nearest_whole, to_tenths }
 import ./piece { Frame, Kind, Pose, frames_per_second }
 import ./wind { Vector, Wind }
 
@@ -62,7 +62,7 @@ pub fn Flight.new(
     spin: hand * vary(usual.spin, edit rng),
   }
 
-  place = to_pixels(pose.at)
+  place = Vector.from_point(pose.at)
   Flight { kind, manner, place, velocity, swing: tau * rng.float(), frame, pose }
 }
 
@@ -97,20 +97,11 @@ pub fn Flight.step(edit self, wind: Wind) {
   @frame += 1
   @pose = Pose {
     at: Point { x: to_tenths(@place.x), y: to_tenths(@place.y) },
-    tilt: ease(@pose.tilt, tilt),
-    face: ease(@pose.face, min(face, 100.0)),
-    spin: @pose.spin + whole(@manner.spin * step_seconds),
+    tilt: approach(@pose.tilt, tilt),
+    face: approach(@pose.face, min(face, 100.0)),
+    spin: @pose.spin + nearest_whole(@manner.spin * step_seconds),
   }
 }
 
-fn ease(from: Int, to: F64) -> Int { from + whole(response * (to - F64(from))) }
-
-fn whole(number: F64) -> Int {
-  number.round().to_int() else panic("a flight's numbers are finite")
-}
-
-fn to_tenths(pixels: F64) -> Coordinate { whole(pixels * F64(pixel)) }
-
-pub fn to_pixels(at: Point) -> Vector {
-  Vector { x: F64(at.x) / F64(pixel), y: F64(at.y) / F64(pixel) }
-}
+// Moves part of a pose one step toward its target.
+fn approach(from: Int, to: F64) -> Int { from + nearest_whole(response * (to - F64(from))) }

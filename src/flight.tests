@@ -1,4 +1,5 @@
 import ./card { Weather }
+import ./geometry { pixel }
 
 const still_air = Weather { breeze: 0, gusts: 0 }
 

@@ -7,6 +7,13 @@ pub const pixel = 10
 pub type Coordinate = Int where -10_000_000 <= it <= 10_000_000
 pub type Radius = Int where 1 <= it <= 1000
 
+pub fn to_pixels(tenths: Int) -> F64 { F64(tenths) / F64(pixel) }
+pub fn to_tenths(pixels: F64) -> Coordinate { nearest_whole(pixels * F64(pixel)) }
+
+pub fn nearest_whole(number: F64) -> Int {
+  number.round().to_int() else panic("every length, speed and angle is finite")
+}
+
 pub data Point { x: Coordinate, y: Coordinate }
 pub data Box { left: Coordinate, top: Coordinate, right: Coordinate, bottom: Coordinate }
 

@@ -1,6 +1,6 @@
 // Fits the message into its box. Lines are in pixels and not tenths, to keep fonts small.
 import unicode
-import ./geometry { Box, pixel }
+import ./geometry { Box, to_pixels }
 
 // Chromium draws no font larger than this, and would squash the line.
 pub type FontSize = F64 where it <= 10_000.0
@@ -23,10 +23,10 @@ pub fn lay_out(message: Str, box: Box) -> List<Line> {
   if widest == 0.0 { return [] }
 
   height_in_ems = F64(texts.size) * line_spacing
-  (width, height) = (in_pixels(box.right - box.left), in_pixels(box.bottom - box.top))
+  (width, height) = (to_pixels(box.right - box.left), to_pixels(box.bottom - box.top))
   size = min(width / widest, share_of_height * height / height_in_ems)
-  x = in_pixels(box.left) + width / 2.0
-  top = in_pixels(box.top) + (height - size * height_in_ems) / 2.0
+  x = to_pixels(box.left) + width / 2.0
+  top = to_pixels(box.top) + (height - size * height_in_ems) / 2.0
   var lines = List<Line>()
   for index, text in texts {
     y = top + size * (F64(index) * line_spacing + 0.93)
@@ -36,8 +36,6 @@ pub fn lay_out(message: Str, box: Box) -> List<Line> {
 
   lines
 }
-
-fn in_pixels(tenths: Int) -> F64 { F64(tenths) / F64(pixel) }
 
 // A line reads as its first letter does. Unicode sets these ranges aside for right-to-left scripts.
 fn direction_of(text: Str) -> Direction {

@@ -11,7 +11,7 @@
 //    |         \      /        |    below
 //    |            \/           |
 import ./card { Card, Strength }
-import ./geometry { Box, pixel }
+import ./geometry { Box, nearest_whole, pixel, to_pixels }
 
 // Lengths are in pixels, and speeds in pixels a second.
 pub type Parting {
@@ -62,9 +62,9 @@ pub fn Parting.of(card: Card, pace: F64) -> Parting? {
 
   // Weaker air has to start sooner. Halfway through a bend, it blows at 1.5 times its average.
   wanted = max(1.5 * squeeze * pace / F64(around), squeeze / widest_turn)
-  (top, bottom) = (pixels(card.greeting.top) - clearance, pixels(card.greeting.bottom))
+  (top, bottom) = (to_pixels(card.greeting.top) - clearance, to_pixels(card.greeting.bottom))
   rise = max(min(wanted, top), shortest_bend)
-  drop = max(min(wanted, pixels(card.ground) - lag * pace - bottom), shortest_bend)
+  drop = max(min(wanted, to_pixels(card.ground) - lag * pace - bottom), shortest_bend)
   above = Bend { top: top - rise, height: rise }
   Parting { around, pace, streams, above, below: Bend { top: bottom, height: drop } }
 }
@@ -93,14 +93,12 @@ fn room_in(gap: Int, box_width: Int) -> Int {
 
 // `bank` and `room` are in the card's units. `crowding` is the box's width over the room beside it.
 fn Stream.new(bank: Int, inward: F64, room: Int, crowding: F64) -> Stream {
-  sky = crowding * pixels(room)
-  Stream { bank: pixels(bank), inward, width: pixels(room) + sky, squeeze: sky + clearance }
+  sky = crowding * to_pixels(room)
+  Stream { bank: to_pixels(bank), inward, width: to_pixels(room) + sky, squeeze: sky + clearance }
 }
 
-fn pixels(length: Int) -> F64 { F64(length) / F64(pixel) }
-
 // Rises smoothly from 0 above the bend to 1 below it.
-fn Bend.progress(self, y: F64) -> F64 { ease((y - @top) / @height) }
+fn Bend.progress(self, y: F64) -> F64 { smoothstep((y - @top) / @height) }
 
 // How much that rises in a pixel.
 fn Bend.rate(self, y: F64) -> F64 {
@@ -108,7 +106,8 @@ fn Bend.rate(self, y: F64) -> F64 {
   6.0 * share * (1.0 - share) / @height
 }
 
-fn ease(amount: F64) -> F64 {
+// Rises from 0 to 1 as `amount` does, but starts and ends level.
+fn smoothstep(amount: F64) -> F64 {
   share = amount.clamp(0.0, 1.0)
   share * share * (3.0 - 2.0 * share)
 }
@@ -128,8 +127,11 @@ pub fn Parting.at(self, x: F64, y: F64) -> Flow {
   for stream in @streams {
     depth = (x - stream.bank) * stream.inward
     if depth >= stream.width { continue }
-    across = whole(@sweep(stream, depth, y) * stream.inward).clamp(-@around, @around)
-    return Flow { across, down: whole(@hurry(stream, depth, y)).clamp(0, @around - across.abs()) }
+    across = nearest_whole(@sweep(stream, depth, y) * stream.inward).clamp(-@around, @around)
+    return Flow {
+      across,
+      down: nearest_whole(@hurry(stream, depth, y)).clamp(0, @around - across.abs()),
+    }
   }
 
   Flow {}
@@ -152,12 +154,8 @@ fn Parting.sweep(self, stream: Stream, depth: F64, y: F64) -> F64 {
 // speed. That leaves a gust less time to blow the piece into the box or off the card.
 fn Parting.hurry(self, stream: Stream, depth: F64, y: F64) -> F64 {
   channel = stream.width - stream.squeeze
-  entered = ease((y - @above.top - @above.height) / shortest_bend + 0.5)
-  passed = ease((y - @below.top) / shortest_bend + 0.5)
-  share = ease(min(1.0 + depth / channel, (stream.width - depth) / stream.squeeze))
+  entered = smoothstep((y - @above.top - @above.height) / shortest_bend + 0.5)
+  passed = smoothstep((y - @below.top) / shortest_bend + 0.5)
+  share = smoothstep(min(1.0 + depth / channel, (stream.width - depth) / stream.squeeze))
   share * (entered - passed) * min(stream.squeeze / channel, 1.0) * @pace
-}
-
-fn whole(speed: F64) -> Int {
-  speed.round().to_int() else panic("the air's speed is finite")
 }

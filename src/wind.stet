@@ -3,10 +3,13 @@
 import math { tau }
 import random
 import ./card { Weather }
+import ./geometry { Point, to_pixels }
 import ./parting { Parting, is_within }
 
 // The wind and the flights in it are in pixels and seconds.
 pub data Vector { x: F64, y: F64 }
+
+pub fn Vector.from_point(at: Point) -> Vector { Vector { x: to_pixels(at.x), y: to_pixels(at.y) } }
 
 data Wave { period: F64, phase: F64 }
 
