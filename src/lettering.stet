@@ -12,7 +12,11 @@ pub type Direction = ltr | rtl
 // `size` leaves room for a line that's wider than that.
 pub data Line { text: Text, x: F64, y: F64, size: FontSize, length: F64, direction: Direction }
 
+// In ems: how tall a line is, and how far below its top the baseline is.
 const line_spacing = 1.25
+const baseline_depth = 0.93
+
+// The lines take up no more of the box's height than this.
 const share_of_height = 0.92
 
 pub fn lay_out(message: Str, box: Box) -> List<Line> {
@@ -29,7 +33,7 @@ pub fn lay_out(message: Str, box: Box) -> List<Line> {
   top = to_pixels(box.top) + (height - size * height_in_ems) / 2.0
   var lines = List<Line>()
   for index, text in texts {
-    y = top + size * (F64(index) * line_spacing + 0.93)
+    y = top + size * (F64(index) * line_spacing + baseline_depth)
     length = size * in_ems(text, usual_width)
     lines.push(Line { text, x, y, size, length, direction: direction_of(text) })
   }
@@ -67,10 +71,15 @@ fn usual_width(letter: Str) -> F64 {
 const plain_english =
   ascii_set_where(c => c is 'a'..='z' | 'A'..='Z' | '0'..='9' | ' ' | '.' | ',' | '\'' | '!')
 
-// The estimate is made for plain English, and is only a guess at anything else.
+// The estimate is made for plain English, which gets this many times its usual width. It's only a
+// guess at anything else, which gets this many ems more.
+const english_stretch = 1.2
+const spare_ems = 0.5
+
 fn greatest_width(letter: Str) -> F64 {
   usual = usual_width(letter)
-  if letter.bytes.all(byte => plain_english.has(byte)) { 1.2 * usual } else { usual + 0.5 }
+  is_english = letter.bytes.all(byte => plain_english.has(byte))
+  if is_english { english_stretch * usual } else { usual + spare_ems }
 }
 
 test "every line fits in the box" (message: Text, width: u16, height: u16) {
