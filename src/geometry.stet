@@ -49,19 +49,6 @@ pub spec fn is_covered(
     and (box.top - radius) * whole < y < (box.bottom + radius) * whole
 }
 
-// A step that's let past doesn't cover the box at any instant, however a viewer divides up time.
-pub proof fn passing_never_covers(
-  box: Box,
-  from: Point,
-  to: Point,
-  radius: Radius,
-  part: Int,
-  whole: Int,
-) {
-  require box.lets_pass(from, to, radius), 0 <= part <= whole
-  claim not is_covered(box, from, to, radius, part, whole)
-}
-
 pub spec data Share { part: Int, whole: Int }
 
 // Whether a disc stays out of the box at every instant of a straight step.
@@ -74,6 +61,7 @@ pub spec fn is_clear(box: Box, from: Point, to: Point, radius: Int) -> Bool {
   }
 }
 
+// A step that's let past doesn't cover the box at any instant, however a viewer divides up time.
 pub proof fn passing_is_clear(box: Box, from: Point, to: Point, radius: Radius) {
   require box.lets_pass(from, to, radius)
   claim is_clear(box, from, to, radius)

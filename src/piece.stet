@@ -1,6 +1,6 @@
 // A piece and its whole history, as the keyframes that the SVG plays. Only this module can add a
 // key, so the claims on Piece hold for everything that's drawn.
-import ./geometry { Box, Coordinate, Point, Radius, is_covered, passing_never_covers }
+import ./geometry { Box, Coordinate, Point, Radius }
 
 pub const frames_per_second = 10
 
@@ -75,17 +75,6 @@ pub type Piece {
   claim every i in 1..@keys.size {
     if @keys[i - 1].phase is :falling { @keys[i].pose.at != @keys[i - 1].pose.at }
   }
-
-pub proof fn never_covers_the_greeting(piece: Piece, i: Int, part: Int, whole: Int) {
-  require 1 <= i < piece.keys.size, 0 <= part <= whole
-
-  spec from = piece.keys[i - 1].pose.at
-  spec to = piece.keys[i].pose.at
-  claim not is_covered(piece.stage.greeting, from, to, piece.look.radius, part, whole)
-
-  // Piece claims that each of its steps was let past, which is all that this lemma needs.
-  passing_never_covers(piece.stage.greeting, from, to, piece.look.radius, part, whole)
-}
 
 // How many times one piece of the mix is in a list.
 pub spec fn copies(pieces: [Piece], number: Int) -> Int {
