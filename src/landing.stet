@@ -216,7 +216,9 @@ fn Landing.doubt(self, spot: Spot, edit unsure: Deque<Spot>) {
   }
 
   unsure.push_back(spot)
-  for step in [-1, 1, 0] { @doubt_column(spot.column + step, spot, edit unsure) }
+  @doubt_column(spot.column - 1, spot, edit unsure)
+  @doubt_column(spot.column + 1, spot, edit unsure)
+  @doubt_column(spot.column, spot, edit unsure)
 }
 
 // Lists every stack in a column beside the one that `changed`. In its own column only a branch's

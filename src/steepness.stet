@@ -99,8 +99,8 @@ fn foot_of(stack: Stack, column: [Stack]) -> Int {
 
 // Chooses the stack in the next column that this one has to lean on: the lowest of those that carry
 // on its surface, or else the first below. A higher ledge holds nothing back, since the scenery is
-// flat and a pile grows up in front of it.
-fn downhill_from(stack: Stack, neighbors: [Stack]) -> Size {
+// flat and a pile grows up in front of it. This is inline because avalanches ask it so often.
+inline fn downhill_from(stack: Stack, neighbors: [Stack]) -> Size {
   claim result < neighbors.size
   claim if any other in neighbors { carries_on(stack, other) } {
     carries_on(stack, neighbors[result]) and every other in neighbors {
